@@ -1,0 +1,21 @@
+# Notes
+
+## Open questions
+- **What does a log look like?** SPEC.md gives no format. We take one file for each machine, with an
+  RFC 3339 time at the start of a line, and the words `send=ID` and `recv=ID` in its text.
+- **Which send does a receipt answer, if its identifier was sent more than once?** If one machine
+  sent it each time, as in a retry, only the first send surely came before the receipt. So we link
+  to that one, and warn. The receipt may then be listed above a later send, and be called independent
+  of it. If two machines sent it, neither surely came first, so we refuse the logs.
+- **Must a receipt's time be later than its send's, or may it be the same?** We allow the same time,
+  since any gap would be invented. The receipt is still listed below the send.
+
+## Rules that must always hold
+1. A receipt never comes before its send, either in the listing or by its time.
+2. Each machine's lines stay in the order of its log, even if its clock went backward.
+3. Every line is in the timeline exactly once.
+4. A time only moves forward, and no further than rules 1 and 2 need.
+5. Two lines are said to be ordered if a chain of messages and log order joins them, and never
+   otherwise.
+6. Logs that contradict each other get no timeline. They get a loop of real lines, each of which
+   has to come before the next. Logs with no such loop are never called contradictory.

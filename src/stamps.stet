@@ -1,0 +1,81 @@
+// Reads the timestamp at the start of a log line, and writes times for the timeline.
+import time
+
+const nanos_per_second = 1_000_000_000
+
+// Nanoseconds since 1970, in the years 0 to 9999. An Int would only reach the year 2262.
+pub type Time = i128 where -62_167_219_200_000_000_000 <= it < 253_402_300_800_000_000_000
+
+pub data Stamped { time: Time, rest: [u8] }
+pub data BadStamp {}
+
+// A line that starts like this, with any digit for each 0, is meant to have a timestamp.
+const opening = "0000-00-00T00:"
+
+fn has_opening(line: [u8]) -> Bool {
+  if line.size < opening.size { return false }
+  for at, wanted in opening.bytes {
+    fits = match wanted {
+      '0' => line[at].is_digit()
+      'T' => line[at] is 'T' | 't' | ' '
+      else => line[at] == wanted
+    }
+
+    if not fits { return false }
+  }
+
+  true
+}
+
+const blanks = ascii_set(" \t")
+const zone_starts = ascii_set("Zz+-")
+
+// Splits a line into its time and the rest. It returns none if the line has no timestamp, and fails
+// if it has a damaged one, so that a typing mistake isn't taken for a line with no time.
+pub fn read(line: [u8]) -> Stamped? {
+  if not has_opening(line) { return none }
+
+  // The search starts after the opening, which may have a space between the date and the time.
+  end = opening.size + line[opening.size..].find_in_or_end(blanks)
+  stamp = line[..end].utf8() else fail BadStamp {}
+  has_zone = line[opening.size..end].find_in(zone_starts) is not none
+  standard = stamp.replace(",", ".") + if has_zone { "" } else { "Z" }
+  parsed = time.Timestamp.parse(standard) catch _ { fail BadStamp {} }
+  (seconds, nanos) = parsed.to_parts()
+  Stamped { time: i128(seconds) * nanos_per_second + nanos, rest: line[end..].trim() }
+}
+
+// How many digits follow the seconds. One precision serves a whole timeline, to line it up.
+pub table Precision | digits: Int | unit: Int {
+  seconds           | 0           | 1_000_000_000
+  milliseconds      | 3           | 1_000_000
+  microseconds      | 6           | 1_000
+  nanoseconds       | 9           | 1
+}
+
+// The coarsest precision that shows all of these times exactly.
+pub fn Precision.needed_for(times: [Time]) -> Precision {
+  claim every instant in times { instant % result.unit == 0 }
+
+  for precision in Precision.all {
+    if times.all(instant => instant % precision.unit == 0) { return precision }
+  }
+
+  :nanoseconds
+}
+
+// Writes a time in UTC, as in 2027-01-06T10:00:00.250Z.
+pub fn Precision.time_text(self, instant: Time) -> Text {
+  parts = (Int(instant.floor_div(nanos_per_second)), Int(instant.floor_mod(nanos_per_second)))
+  stamp = time.Timestamp.from_stand_in(parts) else panic("a Time is in a Timestamp's range")
+  stamp.format_fixed(@digits)
+}
+
+// Writes how far it is from one time to a later one, as in +0.250s.
+pub fn Precision.gap_text(self, from: Time, to: Time) -> Text {
+  require from <= to
+
+  seconds = (to - from) / nanos_per_second
+  fraction = Int((to - from) % nanos_per_second) / @unit
+  if self is :seconds { "+{seconds}s" } else { "+{seconds}.{fraction.zero_pad(@digits)}s" }
+}

@@ -1,0 +1,50 @@
+fn time_of(line: Str) -> Time { (read(line) else panic("the line has a timestamp")).time }
+
+test "each way of writing a time gives the same instant" {
+  stamp = each(
+    "1970-01-01T00:00:01.25Z",
+    "1970-01-01t00:00:01.250z",
+    "1970-01-01 00:00:01.250",
+    "1970-01-01 00:00:01,250",
+    "1970-01-01T02:00:01.250+02:00",
+    "1969-12-31T19:00:01.250-0500",
+    "1970-01-01T00:00:01.2500000009Z",
+  )
+
+  expect read("{stamp} \tGET /a-b ") == Stamped { time: 1_250_000_000, rest: "GET /a-b".bytes }
+  expect read(stamp) == Stamped { time: 1_250_000_000, rest: [] }
+}
+
+test "other lines have no time" {
+  expect read(each("", "  at main.py:3", "2027-01-06 is a date", "10:00:00 up")) is none
+}
+
+test "a damaged timestamp is refused" {
+  line = each("2027-02-30T10:00:00Z a", "2027-01-06T10:00 a", "2027-01-06T10:00:00Za")
+  expect read(line) fails BadStamp {}
+}
+
+test "the first and last times are written as they were read" {
+  stamp = each(
+    "0000-01-01T00:00:00.000000000Z",
+    "1969-12-31T23:59:59.999999999Z",
+    "9999-12-31T23:59:59.999999999Z",
+  )
+
+  expect Precision.nanoseconds.time_text(time_of(stamp)) == stamp
+}
+
+test "any time reads back" (instant: Time) {
+  expect time_of(Precision.needed_for([instant]).time_text(instant)) == instant
+}
+
+test "no more digits are shown than are needed" {
+  expect Precision.needed_for([]) == :seconds
+  expect Precision.needed_for([0, -250_000_000]) == :milliseconds
+  expect Precision.needed_for([1_000, 2_000_000_000]) == :microseconds
+}
+
+test "a gap is in seconds, however long it is" {
+  expect Precision.milliseconds.gap_text(-5_000_000, 1_000_000_000) == "+1.005s"
+  expect Precision.seconds.gap_text(0, time_of("9999-01-01T00:00:00Z")) == "+253370764800s"
+}

@@ -1,0 +1,87 @@
+// Reads each machine's log into lines, with their times and the messages that they mention.
+import ./stamps { Time }
+
+// An identifier stays as bytes. Repairing bad UTF-8 could make two different ones equal.
+pub type MessageId = List<u8>
+
+pub data Line {
+  machine: Size,  // The position of its log in `Logs.names`.
+  number: Size,   // Counted from 1, as an editor does.
+  logged: Time,
+  text: List<u8>,
+  sent: List<MessageId>,
+  received: List<MessageId>,
+}
+
+pub table Fault | message: Str {
+  bad_time      | "the timestamp isn't a valid time, such as 2027-01-06T10:00:00.250Z"
+  no_first_time | "a log has to begin with a timestamp, such as 2027-01-06T10:00:00.250Z"
+}
+
+pub data BadLine { number: Size, fault: Fault }
+
+// All the lines of the first log, then all those of the second, and so on. Other modules refer to a
+// line by its index in `lines`.
+pub type Logs { pub readonly names: List<Text> = [], pub readonly lines: List<Line> = [] }
+  claim every line in @lines { line.machine < @names.size }
+  claim is_grouped(@lines)
+
+// Each machine's lines are next to each other.
+pub spec fn is_grouped(lines: [Line]) -> Bool {
+  every later in 0..lines.size {
+    every earlier in 0..later { lines[earlier].machine <= lines[later].machine }
+  }
+}
+
+pub fn Logs.new() -> Logs { Logs {} }
+
+// Adds the log of one more machine.
+pub fn Logs.add(edit self, name: Str, contents: [u8]) {
+  lines = read_lines(@names.size, contents)
+  @names.push(name)
+  @lines.append(lines)
+}
+
+// Names a line as compilers do, as in api.log:3.
+pub fn Logs.label(self, index: Size) -> Text {
+  line = @lines[index]
+  "{@names[line.machine]}:{line.number}"
+}
+
+const byte_order_mark = "\u{feff}"
+
+fn read_lines(machine: Size, contents: [u8]) -> List<Line> {
+  claim if succeeds {
+    every line in result { line.machine == machine }
+  }
+
+  var lines = List<Line>(), number = 0
+  for raw in (contents.strip_prefix(byte_order_mark) else contents).split('\n') {
+    number += 1
+    if raw.trim().is_empty() { continue }
+    stamped = stamps.read(raw.trim_end()) catch _ { fail BadLine { number, fault: :bad_time } }
+
+    // A line with no time, as in a stack trace, takes that of the line above. It stays a line of
+    // its own, since joining the two could put its receipts ahead of that line's sends.
+    logged = stamped?.time
+      else lines.last()?.logged
+      else fail BadLine { number, fault: :no_first_time }
+
+    text = stamped?.rest else raw.trim_end()
+    sent = ids_after("send=", text)
+    received = ids_after("recv=", text)
+    lines.push(Line { machine, number, logged, text, sent, received })
+  }
+
+  lines
+}
+
+// What follows the prefix in each word that starts with it. A bare prefix names no message.
+fn ids_after(prefix: Str, text: [u8]) -> List<MessageId> {
+  var ids = List<MessageId>()
+  for word in text.words() {
+    if word.strip_prefix(prefix) is some(id) and not id.is_empty() { ids.push(id) }
+  }
+
+  ids
+}

@@ -1,0 +1,57 @@
+fn lines_of(contents: [u8]) -> List<Line> {
+  var logs = Logs()
+  logs.add("a", contents)
+  logs.lines
+}
+
+fn texts(ids: [MessageId]) -> List<Text> { ids.map(id => id.utf8_lossy()) }
+
+test "a line may send and receive several messages" {
+  [line] = lines_of("1970-01-01T00:00:01Z recv=a send=b\tthen send=c=1") else panic("one line")
+  expect line.logged == 1_000_000_000
+  expect texts(line.received) == ["a"] and texts(line.sent) == ["b", "c=1"]
+}
+
+test "only a whole word with an identifier names a message" {
+  [line] = lines_of("1970-01-01T00:00:01Z resend=3 /?recv=1 send= recv") else panic("one line")
+  expect line.sent.is_empty() and line.received.is_empty()
+}
+
+test "identifiers that aren't UTF-8 stay different" {
+  lines = lines_of(concat(["1970-01-01T00:00:01Z send=", [0xfe], " send=", [0xff]]))
+  expect lines[0].sent[0] != lines[0].sent[1]
+}
+
+test "blank lines are counted but not kept, and a line with no time takes the one above" {
+  lines = lines_of("\u{feff}1970-01-01T00:00:01Z\r\n \r\n  at main.py:3\r\n\n")
+  expect lines.map(line => line.number) == [1, 3]
+  expect lines.map(line => line.text.utf8_lossy()) == ["", "  at main.py:3"]
+  expect lines[1].logged == 1_000_000_000
+}
+
+test "a bad line is refused by its number" {
+  expect lines_of("\nJan 6 10:00:00 up") fails BadLine { number: 2, fault: :no_first_time }
+  expect lines_of("2027-01-06T10:00:00Z\n2027-01-06T25:00:00Z") fails BadLine {
+    number: 2,
+    fault: :bad_time,
+  }
+}
+
+test "each log is a machine of its own, even an empty one" {
+  var logs = Logs()
+  logs.add("a", "2027-01-06T10:00:00Z up")
+  logs.add("b", "")
+  logs.add("c", "\n2027-01-06T10:00:00Z up")
+  expect logs.label(0) == "a:1" and logs.label(1) == "c:2"
+  expect logs.add("d", "no time of its own") fails BadLine { number: 1, fault: :no_first_time }
+}
+
+test "a damaged log is read or refused, and never crashes" (position: u8, byte: u8?) {
+  var contents = copy "2027-01-06 10:00:00,5 send=a\n b\n2027-01-06T10:00:01+01:00 recv=é\n".bytes
+  at = Int(position) % contents.size
+  if byte is some(new_byte) { contents[at] = new_byte } else { contents.truncate(at) }
+  _ = lines_of(contents) catch BadLine(bad) {
+    expect 1 <= bad.number <= 4
+    return
+  }
+}

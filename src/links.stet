@@ -1,0 +1,101 @@
+// Works out each line's direct causes: the line above it, and the sends that it receives.
+import ./logs { Line, MessageId }
+
+// Something that the logs leave open, which the reader should know about. The numbers index lines.
+pub type Doubt =
+  | never_sent(id: MessageId, receipt: Size)
+  | sent_again(id: MessageId, first: Size, again: Size)
+
+// Two machines sent the same identifier, so nothing says which one a receipt came from.
+pub data TwoSenders { id: MessageId, first: Size, second: Size }
+
+pub data Links { causes: List<List<Size>>, doubts: List<Doubt> }
+
+pub spec fn is_line_above(lines: [Line], above: Int, below: Int) -> Bool {
+  0 <= above and above + 1 == below < lines.size and lines[above].machine == lines[below].machine
+}
+
+pub spec fn is_first_send(lines: [Line], send: Int, id: [u8]) -> Bool {
+  0 <= send < lines.size
+    and lines[send].sent.has(id)
+    and every earlier in 0..send { not lines[earlier].sent.has(id) }
+}
+
+pub spec fn is_message(lines: [Line], send: Int, receipt: Int) -> Bool {
+  0 <= receipt < lines.size and any id in lines[receipt].received { is_first_send(lines, send, id) }
+}
+
+// `causes` lists all the direct causes of `effect`, and nothing else.
+pub spec fn are_causes_of(lines: [Line], effect: Int, causes: [Size]) -> Bool {
+  (every cause in causes { cause < lines.size }) and every cause in 0..lines.size {
+    causes.has(cause) == (is_line_above(lines, cause, effect) or is_message(lines, cause, effect))
+  }
+}
+
+pub fn link(lines: [Line]) -> Links {
+  claim if succeeds {
+    result.causes.size == lines.size
+      and every effect, causes in result.causes { are_causes_of(lines, effect, causes) }
+  }
+
+  senders = first_sends(lines)
+  causes = List.filled_by(lines.size, effect => causes_of(lines, senders, effect))
+  Links { causes, doubts: find_doubts(lines, senders) }
+}
+
+spec fn has_first_sends(lines: [Line], senders: Map<MessageId, Size>, count: Int) -> Bool {
+  (every id, send in senders { is_first_send(lines, send, id) }) and every index, line in lines {
+    if index < count {
+      every id in line.sent { senders.has(id) }
+    }
+  }
+}
+
+fn first_sends(lines: [Line]) -> Map<MessageId, Size> {
+  claim has_first_sends(lines, result, lines.size)
+
+  var senders = Map<MessageId, Size>()
+  for index, line in lines {
+    invariant has_first_sends(lines, senders, index)
+
+    for at, id in line.sent {
+      invariant has_first_sends(lines, senders, index)
+      invariant every done in line.sent[..at] { senders.has(done) }
+
+      if not senders.has(id) { senders[id] = index }
+    }
+  }
+
+  senders
+}
+
+fn causes_of(lines: [Line], senders: Map<MessageId, Size>, effect: Size) -> List<Size> {
+  require effect < lines.size
+  proved require has_first_sends(lines, senders, lines.size)
+  claim are_causes_of(lines, effect, result)
+
+  var causes = List<Size>()
+  if effect > 0 and lines[effect - 1].machine == lines[effect].machine { causes.push(effect - 1) }
+  for id in lines[effect].received {
+    if senders.get(id) is some(send) { causes.push(send) }
+  }
+
+  causes
+}
+
+fn find_doubts(lines: [Line], senders: Map<MessageId, Size>) -> List<Doubt> {
+  var doubts = List<Doubt>()
+  for index, line in lines {
+    for id in line.received {
+      if not senders.has(id) { doubts.push(:never_sent(id, index)) }
+    }
+
+    for id in line.sent {
+      first = senders.get(id) else panic("everything that's sent has a first send")
+      if lines[first].machine != line.machine { fail TwoSenders { id, first, second: index } }
+      if first != index { doubts.push(:sent_again(id, first, index)) }
+    }
+  }
+
+  doubts
+}

@@ -1,0 +1,23 @@
+import ./samples { logs_of }
+
+fn listing(texts: [Str]) -> Text {
+  story = Story.of(logs_of(texts))
+  rows = story.timeline.order.lines.map(line => {
+    "{story.logs.label(line)}@{story.timeline.times[line] / 1_000_000_000}"
+  })
+
+  rows.join(" ")
+}
+
+test "a reply no longer arrives before its request was sent" {
+  expect listing(["10 send=q, 12 recv=r", "3 recv=q, 4 send=r, 11 idle"])
+    == "a:1@10 b:1@10 b:2@10 b:3@11 a:2@12"
+}
+
+test "a clock that steps back doesn't reorder its own log" {
+  expect listing(["9 one, 2 two", "5 other"]) == "b:1@5 a:1@9 a:2@9"
+}
+
+test "when every time is the same, the messages still decide" {
+  expect listing(["1 recv=y", "1 recv=x send=y", "1 send=x"]) == "c:1@1 b:1@1 a:1@1"
+}

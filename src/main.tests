@@ -1,0 +1,102 @@
+// These tests run the real main on a simulated machine.
+import server/scenarios { CommandResult, run_command, write_file }
+
+const web = """
+  2027-01-06T10:00:00.100Z send=q GET /cart
+  2027-01-06T10:00:00.400Z recv=r 200 OK
+  """
+
+// This machine's clock is slow.
+const db = """
+  2027-01-06T09:59:59.000Z recv=q SELECT
+  2027-01-06T09:59:59.050Z send=r 3 rows
+  2027-01-06T10:00:00.200Z vacuum
+  """
+
+fn with_logs(scene: fn()) {
+  scenarios.run(main, autostart: false, files: [("web", web), ("db", db)], scene)
+}
+
+fn refused(message: Str) -> CommandResult {
+  CommandResult { exit_code: 2, stderr: "cause: {message}\n" }
+}
+
+test "the timeline puts each receipt after its send" with scenarios {
+  expected = """
+    2027-01-06T10:00:00.100Z          web:1  send=q GET /cart
+    2027-01-06T10:00:00.100Z +1.100s  db:1   recv=q SELECT
+    2027-01-06T10:00:00.100Z +1.050s  db:2   send=r 3 rows
+    2027-01-06T10:00:00.200Z          db:3   vacuum
+    2027-01-06T10:00:00.400Z          web:2  recv=r 200 OK
+
+    # 5 lines from 2 logs. 2 nudged forward.
+
+    """
+
+  with_logs(() => {
+    expect run_command("web db") == CommandResult { stdout: expected }
+  })
+}
+
+test "a contradiction is reported as a loop, with no timeline" with scenarios {
+  expected = """
+    cause: the logs contradict each other, since this line would have to come before itself:
+      a:2  send=x
+          sends x to
+      b:1  recv=x send=y
+          sends y to
+      a:1  recv=y
+          is earlier in the same log than
+      a:2  (the line that this loop began with)
+
+    """
+
+  with_logs(() => {
+    write_file("a", "2027-01-06T10:00:00Z recv=y\n2027-01-06T10:00:01Z send=x")
+    write_file("b", "2027-01-06T10:00:02Z recv=x send=y")
+    expect run_command("a b") == CommandResult { exit_code: 1, stderr: expected }
+  })
+}
+
+test "doubts are warnings, and the timeline is still printed" with scenarios {
+  expected = """
+    cause: warning: a:1 receives x, which no log sends
+    cause: warning: a:2 sends m again, so its receipts are only known to follow a:1
+
+    """
+
+  with_logs(() => {
+    write_file("a", "2027-01-06T10:00:00Z send=m recv=x\n2027-01-06T10:00:01Z send=m")
+    ran = run_command("a")
+    expect ran.exit_code == 0 and ran.stderr == expected and ran.stdout.contains("a:2  send=m")
+  })
+}
+
+test "a log can't redraw the terminal" with scenarios {
+  with_logs(() => {
+    write_file("a", concat(["2027-01-06T10:00:00Z a\tb\u{1b}[2J\r", [0xff]]))
+    expect run_command("a").stdout.contains("a:1  a\tb\u{fffd}[2J\u{fffd}\u{fffd}\n")
+  })
+}
+
+test "an empty log makes an empty timeline" with scenarios {
+  with_logs(() => {
+    write_file("a", "")
+    expect run_command("a").stdout.starts_with("\n# 0 lines from 1 log.")
+  })
+}
+
+test "input that can't be used is refused" with scenarios {
+  with_logs(() => {
+    write_file("copy", web)
+    write_file("notes", "\nhello")
+    expect run_command("").exit_code == 2
+    expect run_command("web missing") == refused("missing: no such file or folder")
+    expect run_command("web web") == refused("web is given twice")
+    expect run_command("web copy")
+      == refused("web:1 and copy:1 both send q, but only one machine may send each identifier")
+
+    expect run_command("notes")
+      == refused("notes:2: a log has to begin with a timestamp, such as 2027-01-06T10:00:00.250Z")
+  })
+}

@@ -1,0 +1,91 @@
+// Words the timeline, and what's wrong or doubtful in the logs.
+import printf
+import unicode
+import ./links { Doubt, TwoSenders }
+import ./logs { Logs }
+import ./order { Loop }
+import ./stamps { Precision }
+import ./story { Story }
+
+// Passes the timeline to `add`, a row at a time.
+pub fn write_timeline<E>(merged: Story, add: fn([u8]) fails E) {
+  layout = Layout.of(merged)
+  for line in merged.timeline.order.lines { add("{layout.row(merged, line)}\n") }
+
+  lines = merged.logs.lines.size.with_noun("line")
+  sources = merged.logs.names.size.with_noun("log")
+  add("\n# {lines} from {sources}. {layout.nudged.with_commas()} nudged forward.\n")
+}
+
+type Layout { precision: Precision, nudge_width: Int = 0, label_width: Int = 0, nudged: Int = 0 }
+
+fn Layout.of(merged: Story) -> Layout {
+  var layout = Layout {
+    precision: Precision.needed_for(merged.logs.lines.map(line => line.logged)),
+  }
+
+  for line in 0..merged.logs.lines.size {
+    nudge = layout.nudge(merged, line)
+    if not nudge.is_empty() { layout.nudged += 1 }
+    layout.nudge_width = max(layout.nudge_width, nudge.size)
+    layout.label_width = max(layout.label_width, unicode.display_width(label(merged.logs, line)))
+  }
+
+  layout
+}
+
+fn Layout.nudge(self, merged: Story, line: Size) -> Text {
+  logged = merged.logs.lines[line].logged
+  time = merged.timeline.times[line]
+  if time == logged { "" } else { @precision.gap_text(logged, time) }
+}
+
+fn Layout.row(self, merged: Story, line: Size) -> Text {
+  var row = @precision.time_text(merged.timeline.times[line])
+  if @nudge_width > 0 { row.add(" {@nudge(merged, line).pad_start(@nudge_width)}") }
+  row.add("  {unicode.pad_end(label(merged.logs, line), @label_width)}")
+  row.add("  {printable(merged.logs.lines[line].text)}")
+  row.trim_end()
+}
+
+// Lists the loop's lines, with the reason why each has to come before the next.
+pub fn loop_text(all: Logs, found: Loop) -> Text {
+  var text = "the logs contradict each other, since this line would have to come before itself:"
+  for at, line in found.lines {
+    next = found.lines[(at + 1) % found.lines.size]
+    text.add("\n  {label(all, line)}  {printable(all.lines[line].text)}")
+    text.add("\n      {reason(all, line, next)}")
+  }
+
+  "{text}\n  {label(all, found.lines[0])}  (the line that this loop began with)"
+}
+
+fn reason(all: Logs, line: Size, next: Size) -> Text {
+  if all.lines[line].machine == all.lines[next].machine and line < next {
+    return "is earlier in the same log than"
+  }
+
+  received = Set.of(all.lines[next].received)
+  ids = all.lines[line].sent.filter(id => received.has(id))
+  "sends {ids.map(id => printable(id)).join(" and ")} to"
+}
+
+pub fn doubt_text(all: Logs, doubt: Doubt) -> Text {
+  match doubt {
+    :never_sent(id, receipt) => "{label(all, receipt)} receives {printable(id)}, which no log sends"
+    :sent_again(id, first, again) => "{label(all, again)} sends {printable(id)} again, "
+      + "so its receipts are only known to follow {label(all, first)}"
+  }
+}
+
+pub fn two_senders_text(all: Logs, clash: TwoSenders) -> Text {
+  "{label(all, clash.first)} and {label(all, clash.second)} both send {printable(clash.id)}, "
+    + "but only one machine may send each identifier"
+}
+
+fn label(all: Logs, line: Size) -> Text { printable(all.label(line)) }
+
+// A log may hold anything, and mustn't be able to redraw the terminal. Tabs are harmless, and stay.
+fn printable(bytes: [u8]) -> Text {
+  bytes.split('\t').map(part => printf.replace_control_chars(part.utf8_lossy())).join("\t")
+}

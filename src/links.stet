@@ -25,6 +25,14 @@ pub spec fn is_message(lines: [Line], send: Int, receipt: Int) -> Bool {
   0 <= receipt < lines.size and any id in lines[receipt].received { is_first_send(lines, send, id) }
 }
 
+pub spec fn is_clash(lines: [Line], clash: TwoSenders) -> Bool {
+  clash.first < lines.size
+    and clash.second < lines.size
+    and lines[clash.first].machine != lines[clash.second].machine
+    and lines[clash.first].sent.has(clash.id)
+    and lines[clash.second].sent.has(clash.id)
+}
+
 // `causes` lists all the direct causes of `effect`, and nothing else.
 pub spec fn are_causes_of(lines: [Line], effect: Int, causes: [Size]) -> Bool {
   (every cause in causes { cause < lines.size }) and every cause in 0..lines.size {
@@ -37,6 +45,8 @@ pub fn link(lines: [Line]) -> Links {
     result.causes.size == lines.size
       and every effect, causes in result.causes { are_causes_of(lines, effect, causes) }
   }
+
+  claim if fails TwoSenders(clash) { is_clash(lines, clash) }
 
   senders = first_sends(lines)
   causes = List.filled_by(lines.size, effect => causes_of(lines, senders, effect))
@@ -84,6 +94,9 @@ fn causes_of(lines: [Line], senders: Map<MessageId, Size>, effect: Size) -> List
 }
 
 fn find_doubts(lines: [Line], senders: Map<MessageId, Size>) -> List<Doubt> {
+  proved require has_first_sends(lines, senders, lines.size)
+  claim if fails TwoSenders(clash) { is_clash(lines, clash) }
+
   var doubts = List<Doubt>()
   for index, line in lines {
     for id in line.received {

@@ -41,13 +41,13 @@ test "the timeline puts each receipt after its send" with scenarios {
 test "a contradiction is reported as a loop, with no timeline" with scenarios {
   expected = """
     cause: the logs contradict each other, since this line would have to come before itself:
+      a:1  recv=y
+          is earlier in the same log than
       a:2  send=x
           sends x to
       b:1  recv=x send=y
           sends y to
-      a:1  recv=y
-          is earlier in the same log than
-      a:2  (the line that this loop began with)
+      a:1  (the line that this loop began with)
 
     """
 

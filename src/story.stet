@@ -1,7 +1,8 @@
 // Merges the logs into one story. The claims here state the rules in terms of the log lines.
 import ./links { Doubt, are_causes_of, is_message }
 import ./logs { Line, Logs, is_grouped }
-import ./order { Order, is_causal, lists_each_once }
+import ./loops { is_contradiction }
+import ./order { Loop, is_causal, lists_each_once }
 import ./timeline { Timeline, is_by_time, is_consistent, is_earliest }
 
 pub type Story {
@@ -54,8 +55,14 @@ pub fn Story.of(all: Logs) -> Story {
       and is_earliest(result.causes, logged, result.timeline.times)
   }
 
+  claim if fails Loop(found) { is_contradiction(lines, found.lines) }
+  claim if fails links.TwoSenders(clash) { links.is_clash(lines, clash) }
+
   links.Links { causes, doubts } = links.link(all.lines)
-  causal = order.causal_order(causes)
+  causal = order.causal_order(causes) catch Loop(found) {
+    fail Loop { lines: loops.shortened(all.lines, found.lines) }
+  }
+
   merged = Timeline.of(causes, all.lines.map(line => line.logged), causal)
   prove every later in 0..lines.size {
     every earlier in 0..later {

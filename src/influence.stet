@@ -1,0 +1,118 @@
+// Says how lines are related: by a chain of direct causes, or not at all.
+import ./order { Order, is_causal, is_direct }
+
+part proofs/influence
+
+pub type Relation = before | chosen | after | independent
+
+pub spec data Chain { lines: List<Int> }
+
+pub spec fn leads(causes: [List<Size>], lines: [Int], from: Int, to: Int) -> Bool {
+  lines.size >= 2
+    and lines[0] == from
+    and lines[lines.size - 1] == to
+    and every at in 1..lines.size { is_direct(causes, lines[at - 1], lines[at]) }
+}
+
+// Some chain of direct causes leads from one line to the other.
+pub spec fn precedes(causes: [List<Size>], from: Int, to: Int) -> Bool {
+  any chain: Chain { leads(causes, chain.lines, from, to) }
+}
+
+// How each line is related to the chosen one.
+pub fn relations(causes: [List<Size>], causal: Order, chosen: Size) -> List<Relation> {
+  require chosen < causes.size
+  proved require is_causal(causes, causal)
+  claim result.size == causes.size
+  claim every line, relation in result {
+    (relation is :chosen) == (line == chosen)
+      and (relation is :before) == precedes(causes, line, chosen)
+      and (relation is :after) == precedes(causes, chosen, line)
+  }
+
+  is_before = past_of(causes, causal, chosen)
+  is_after = future_of(causes, causal, chosen)
+  prove every line in 0..causes.size {
+    (if precedes(causes, line, chosen) { causal.places[line] < causal.places[chosen] })
+      and (if precedes(causes, chosen, line) { causal.places[chosen] < causal.places[line] })
+  } by {
+    chains_go_down(causes, causal, line, chosen)
+    chains_go_down(causes, causal, chosen, line)
+  }
+
+  List.filled_by(causes.size, line => relation_of(line == chosen, is_before[line], is_after[line]))
+}
+
+table relation_of(is_chosen: Bool, is_before: Bool, is_after: Bool) -> Relation {
+  true | _    | _    => :chosen
+  _    | true | _    => :before
+  _    | _    | true => :after
+  _    | _    | _    => :independent
+}
+
+// Going up the order, a line's effects have all been seen by the time that it's reached.
+fn past_of(causes: [List<Size>], causal: Order, chosen: Size) -> List<Bool> {
+  require chosen < causes.size
+  proved require is_causal(causes, causal)
+  claim result.size == causes.size
+  claim every line, is_before in result { is_before == precedes(causes, line, chosen) }
+
+  var marked = List.filled(causes.size, false)
+  for place, line in reverse causal.lines {
+    invariant marked.size == causes.size
+    invariant every each in 0..causes.size {
+      if marked[each] { precedes(causes, each, chosen) }
+    }
+
+    invariant every done in 0..causes.size {
+      if causal.places[done] >= place and (done == chosen or marked[done]) {
+        every cause in causes[done] { marked[cause] }
+      }
+    }
+
+    if line != chosen and not marked[line] { continue }
+    spec before = marked
+    for at, cause in causes[line] {
+      invariant marked.size == causes.size
+      invariant every each in 0..causes.size {
+        if marked[each] { precedes(causes, each, chosen) }
+      }
+
+      invariant every each in 0..causes.size {
+        marked[each] == (before[each] or causes[line][..at].has(each))
+      }
+
+      proof extend_back(causes, cause, line, chosen)
+      marked[cause] = true
+    }
+  }
+
+  prove every line in 0..causes.size {
+    if precedes(causes, line, chosen) { marked[line] }
+  } by {
+    past_is_marked(causes, marked, line, chosen)
+  }
+
+  marked
+}
+
+// Going down the order, a line's causes have all been seen by the time that it's reached.
+fn future_of(causes: [List<Size>], causal: Order, chosen: Size) -> List<Bool> {
+  require chosen < causes.size
+  proved require is_causal(causes, causal)
+  claim result.size == causes.size
+  claim every line, is_after in result { is_after == precedes(causes, chosen, line) }
+
+  var marked = List.filled(causes.size, false)
+  for place, line in causal.lines {
+    invariant marked.size == causes.size
+    invariant every done in 0..causes.size {
+      if causal.places[done] < place { marked[done] == precedes(causes, chosen, done) }
+    }
+
+    proof by_last_step(causes, chosen, line)
+    marked[line] = causes[line].any(cause => cause == chosen or marked[cause])
+  }
+
+  marked
+}

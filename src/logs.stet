@@ -48,6 +48,23 @@ pub fn Logs.label(self, index: Size) -> Text {
   "{@names[line.machine]}:{line.number}"
 }
 
+pub table BadLabel | message: Str {
+  malformed        | "expected a log's name and a line number, such as api.log:3"
+  no_such_log      | "no log was given by that name"
+  no_such_line     | "that line is blank, or isn't in the log"
+}
+
+// Finds the line that has this label.
+pub fn Logs.find(self, label: Str) -> Size {
+  claim if succeeds { result < @lines.size }
+
+  (name, some(digits)) = label.cut_last(':') else fail BadLabel.malformed
+  number = digits.parse_digits(10) else fail BadLabel.malformed
+  machine = @names.find(name) else fail BadLabel.no_such_log
+  found = @lines.find_where(line => line.machine == machine and line.number == number)
+  found else fail BadLabel.no_such_line
+}
+
 const byte_order_mark = "\u{feff}"
 
 fn read_lines(machine: Size, contents: [u8]) -> List<Line> {

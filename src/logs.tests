@@ -46,6 +46,16 @@ test "each log is a machine of its own, even an empty one" {
   expect logs.add("d", "no time of its own") fails BadLine { number: 1, fault: :no_first_time }
 }
 
+test "a line is found by its label" {
+  var logs = Logs()
+  logs.add("a", "2027-01-06T10:00:00Z up")
+  logs.add("host:80", "\n2027-01-06T10:00:00Z up")
+  expect logs.find("a:1") == 0 and logs.find("host:80:2") == 1
+  expect logs.find(each("a", "a:", "a:-1", "a:99999999999999999999")) fails :malformed
+  expect logs.find("b:1") fails :no_such_log
+  expect logs.find(each("a:0", "a:2", "host:80:1")) fails :no_such_line
+}
+
 test "a damaged log is read or refused, and never crashes" (position: u8, byte: u8?) {
   var contents = copy "2027-01-06 10:00:00,5 send=a\n b\n2027-01-06T10:00:01+01:00 recv=é\n".bytes
   at = Int(position) % contents.size

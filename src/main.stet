@@ -11,11 +11,14 @@ import ./story { Story }
 //
 // Give one LOG for each machine. Its lines start with a time, such as 2027-01-06T10:00:00.250Z,
 // and name their messages with the words send=ID and recv=ID.
-data Options { files: Files }
+data Options {
+  files: Files,
+  line: Text?,  // mark what could have influenced this line, and what was independent of it
+}
 
 type Files = List<cli.File> where it.size > 0
 
-Options is cli.Cli { files as "LOG" }
+Options is cli.Cli { files as "LOG", line as "-l --line LOG:NUMBER" }
 
 table Outcome   | exit_code: u8 {
   contradiction | 1
@@ -41,6 +44,10 @@ fn read_logs(files: [cli.File]) -> Logs {
   all
 }
 
+fn find_line(all: Logs, label: Str) -> Size {
+  all.find(label) catch e { fail bad_input("--line {label}: {e.message}") }
+}
+
 fn merge(all: Logs) -> Story {
   Story.of(all) catch e {
     fail match e {
@@ -52,12 +59,13 @@ fn merge(all: Logs) -> Story {
 
 fn run(options: Options) {
   all = read_logs(options.files)
+  chosen = options.line.map(label => find_line(all, label))
   merged = merge(all)
   for doubt in merged.doubts {
     io.print_error("cause: warning: {report.doubt_text(all, doubt)}")
   }
 
-  io.with_stdout(add => report.write_timeline(merged, add)) catch e {
+  io.with_stdout(add => report.write_timeline(merged, chosen, add)) catch e {
     fail Failure { outcome: :lost_output, message: "the timeline is incomplete: {e.text()}" }
   }
 }

@@ -38,6 +38,28 @@ test "the timeline puts each receipt after its send" with scenarios {
   })
 }
 
+test "--line marks how each line is related to the chosen one" with scenarios {
+  expected = """
+    before      2027-01-06T10:00:00.100Z          web:1  send=q GET /cart
+    before      2027-01-06T10:00:00.100Z +1.100s  db:1   recv=q SELECT
+    before      2027-01-06T10:00:00.100Z +1.050s  db:2   send=r 3 rows
+    independent 2027-01-06T10:00:00.200Z          db:3   vacuum
+    chosen      2027-01-06T10:00:00.400Z          web:2  recv=r 200 OK
+
+    # 5 lines from 2 logs. 2 nudged forward.
+    # before: 3 lines could have influenced web:2.
+    # after: 0 lines could have been influenced by it.
+    # independent: 1 line had no chain to or from it.
+
+    """
+
+  with_logs(() => {
+    expect run_command("web db --line web:2") == CommandResult { stdout: expected }
+    expect run_command("web db -l web:3")
+      == refused("--line web:3: that line is blank, or isn't in the log")
+  })
+}
+
 test "a contradiction is reported as a loop, with no timeline" with scenarios {
   expected = """
     cause: the logs contradict each other, since this line would have to come before itself:

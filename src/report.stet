@@ -1,20 +1,41 @@
 // Words the timeline, and what's wrong or doubtful in the logs.
 import printf
 import unicode
+import ./influence { Relation }
 import ./links { Doubt, TwoSenders }
 import ./logs { Logs }
 import ./order { Loop }
 import ./stamps { Precision }
 import ./story { Story }
 
-// Passes the timeline to `add`, a row at a time.
-pub fn write_timeline<E>(merged: Story, add: fn([u8]) fails E) {
+// Passes the timeline to `add`, a row at a time. If a line is chosen, each row begins with its
+// relation to that line.
+pub fn write_timeline<E>(merged: Story, chosen: Size?, add: fn([u8]) fails E) {
   layout = Layout.of(merged)
-  for line in merged.timeline.order.lines { add("{layout.row(merged, line)}\n") }
+  relations = chosen.map(line => merged.relations_to(line))
+  for line in merged.timeline.order.lines {
+    if relations is some(all) { add(all[line].name.pad_end(relation_width)) }
+    add("{layout.row(merged, line)}\n")
+  }
 
   lines = merged.logs.lines.size.with_noun("line")
   sources = merged.logs.names.size.with_noun("log")
   add("\n# {lines} from {sources}. {layout.nudged.with_commas()} nudged forward.\n")
+  if chosen is some(line) and relations is some(all) {
+    add(influence_summary(label(merged.logs, line), all))
+  }
+}
+
+const relation_width = "independent ".size
+
+fn influence_summary(chosen: Str, relations: [Relation]) -> Text {
+  "# before: {tally(relations, :before)} could have influenced {chosen}.\n"
+    + "# after: {tally(relations, :after)} could have been influenced by it.\n"
+    + "# independent: {tally(relations, :independent)} had no chain to or from it.\n"
+}
+
+fn tally(relations: [Relation], wanted: Relation) -> Text {
+  relations.count(relation => relation == wanted).with_noun("line")
 }
 
 type Layout { precision: Precision, nudge_width: Int = 0, label_width: Int = 0, nudged: Int = 0 }

@@ -1,4 +1,5 @@
 // Merges the logs into one story. The claims here state the rules in terms of the log lines.
+import ./influence { Relation }
 import ./links { Doubt, are_causes_of, is_message }
 import ./logs { Line, Logs, is_grouped }
 import ./loops { is_contradiction }
@@ -73,6 +74,11 @@ pub fn Story.of(all: Logs) -> Story {
   }
 
   Story { logs: all, causes, timeline: merged, doubts }
+}
+
+// How each line is related to the chosen one.
+pub fn Story.relations_to(self, chosen: Size) -> List<Relation> {
+  influence.relations(@causes, @timeline.order, chosen)
 }
 
 // If each line is shown before the next in its log, it's shown before all the later ones.

@@ -19,6 +19,23 @@ pub spec fn precedes(causes: [List<Size>], from: Int, to: Int) -> Bool {
   any chain: Chain { leads(causes, chain.lines, from, to) }
 }
 
+// Whether a chain joins the line at this place to the one just above it. No line lies between the
+// two, so such a chain can have only one step.
+pub fn follows_previous(causes: [List<Size>], causal: Order, place: Size) -> Bool {
+  require 0 < place < causal.lines.size
+  proved require is_causal(causes, causal)
+  claim result == precedes(causes, causal.lines[place - 1], causal.lines[place])
+
+  previous = causal.lines[place - 1]
+  line = causal.lines[place]
+  proof by_last_step(causes, previous, line)
+  prove every cause in causes[line] { not precedes(causes, previous, cause) } by {
+    chains_go_down(causes, causal, previous, cause)
+  }
+
+  causes[line].has(previous)
+}
+
 // How each line is related to the chosen one.
 pub fn relations(causes: [List<Size>], causal: Order, chosen: Size) -> List<Relation> {
   require chosen < causes.size

@@ -23,13 +23,14 @@ fn refused(message: Str) -> CommandResult {
 
 test "the timeline puts each receipt after its send" with scenarios {
   expected = """
-    2027-01-06T10:00:00.100Z          web:1  send=q GET /cart
-    2027-01-06T10:00:00.100Z +1.100s  db:1   recv=q SELECT
-    2027-01-06T10:00:00.100Z +1.050s  db:2   send=r 3 rows
-    2027-01-06T10:00:00.200Z          db:3   vacuum
-    2027-01-06T10:00:00.400Z          web:2  recv=r 200 OK
+      2027-01-06T10:00:00.100Z          web:1  send=q GET /cart
+    | 2027-01-06T10:00:00.100Z +1.100s  db:1   recv=q SELECT
+    | 2027-01-06T10:00:00.100Z +1.050s  db:2   send=r 3 rows
+    | 2027-01-06T10:00:00.200Z          db:3   vacuum
+    ~ 2027-01-06T10:00:00.400Z          web:2  recv=r 200 OK
 
     # 5 lines from 2 logs. 2 nudged forward.
+    # | must follow the row above.  ~ has no chain to the row above, and may have come first.
 
     """
 
@@ -40,13 +41,14 @@ test "the timeline puts each receipt after its send" with scenarios {
 
 test "--line marks how each line is related to the chosen one" with scenarios {
   expected = """
-    before      2027-01-06T10:00:00.100Z          web:1  send=q GET /cart
-    before      2027-01-06T10:00:00.100Z +1.100s  db:1   recv=q SELECT
-    before      2027-01-06T10:00:00.100Z +1.050s  db:2   send=r 3 rows
-    independent 2027-01-06T10:00:00.200Z          db:3   vacuum
-    chosen      2027-01-06T10:00:00.400Z          web:2  recv=r 200 OK
+    before        2027-01-06T10:00:00.100Z          web:1  send=q GET /cart
+    before      | 2027-01-06T10:00:00.100Z +1.100s  db:1   recv=q SELECT
+    before      | 2027-01-06T10:00:00.100Z +1.050s  db:2   send=r 3 rows
+    independent | 2027-01-06T10:00:00.200Z          db:3   vacuum
+    chosen      ~ 2027-01-06T10:00:00.400Z          web:2  recv=r 200 OK
 
     # 5 lines from 2 logs. 2 nudged forward.
+    # | must follow the row above.  ~ has no chain to the row above, and may have come first.
     # before: 3 lines could have influenced web:2.
     # after: 0 lines could have been influenced by it.
     # independent: 1 line had no chain to or from it.

@@ -13,17 +13,23 @@ import ./story { Story }
 pub fn write_timeline<E>(merged: Story, chosen: Size?, add: fn([u8]) fails E) {
   layout = Layout.of(merged)
   relations = chosen.map(line => merged.relations_to(line))
-  for line in merged.timeline.order.lines {
+  for place, line in merged.timeline.order.lines {
     if relations is some(all) { add(all[line].name.pad_end(relation_width)) }
-    add("{layout.row(merged, line)}\n")
+    add("{gutter(merged, place)} {layout.row(merged, line)}\n")
   }
 
   lines = merged.logs.lines.size.with_noun("line")
   sources = merged.logs.names.size.with_noun("log")
   add("\n# {lines} from {sources}. {layout.nudged.with_commas()} nudged forward.\n")
+  add("# | must follow the row above.  ~ has no chain to the row above, and may have come first.\n")
   if chosen is some(line) and relations is some(all) {
     add(influence_summary(label(merged.logs, line), all))
   }
+}
+
+// A listing has to put one row above another, so this says whether that order means anything.
+fn gutter(merged: Story, place: Size) -> Str {
+  if place == 0 { " " } else if merged.follows_previous(place) { "|" } else { "~" }
 }
 
 const relation_width = "independent ".size

@@ -76,6 +76,11 @@ pub fn Story.of(all: Logs) -> Story {
   Story { logs: all, causes, timeline: merged, doubts }
 }
 
+// Whether the row at this place has to come after the row above it.
+pub fn Story.follows_previous(self, place: Size) -> Bool {
+  influence.follows_previous(@causes, @timeline.order, place)
+}
+
 // How each line is related to the chosen one.
 pub fn Story.relations_to(self, chosen: Size) -> List<Relation> {
   influence.relations(@causes, @timeline.order, chosen)

@@ -13,6 +13,9 @@ pub data Line {
   received: List<MessageId>,
 }
 
+// How a word starts if it names a message. The rest of the word is the identifier.
+pub data Prefixes { send: Text = "send=", receive: Text = "recv=" }
+
 pub table Fault | message: Str {
   bad_time      | "the timestamp isn't a valid time, such as 2027-01-06T10:00:00.250Z"
   no_first_time | "a log has to begin with a timestamp, such as 2027-01-06T10:00:00.250Z"
@@ -36,8 +39,8 @@ pub spec fn is_grouped(lines: [Line]) -> Bool {
 pub fn Logs.new() -> Logs { Logs {} }
 
 // Adds the log of one more machine.
-pub fn Logs.add(edit self, name: Str, contents: [u8]) {
-  lines = read_lines(@names.size, contents)
+pub fn Logs.add(edit self, name: Str, contents: [u8], prefixes: Prefixes = Prefixes {}) {
+  lines = read_lines(@names.size, contents, prefixes)
   @names.push(name)
   @lines.append(lines)
 }
@@ -67,7 +70,7 @@ pub fn Logs.find(self, label: Str) -> Size {
 
 const byte_order_mark = "\u{feff}"
 
-fn read_lines(machine: Size, contents: [u8]) -> List<Line> {
+fn read_lines(machine: Size, contents: [u8], prefixes: Prefixes) -> List<Line> {
   claim if succeeds {
     every line in result { line.machine == machine }
   }
@@ -85,8 +88,8 @@ fn read_lines(machine: Size, contents: [u8]) -> List<Line> {
       else fail BadLine { number, fault: :no_first_time }
 
     text = stamped?.rest else raw.trim_end()
-    sent = ids_after("send=", text)
-    received = ids_after("recv=", text)
+    sent = ids_after(prefixes.send, text)
+    received = ids_after(prefixes.receive, text)
     lines.push(Line { machine, number, logged, text, sent, received })
   }
 

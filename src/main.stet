@@ -2,7 +2,7 @@
 import cli
 import io
 import ./links { TwoSenders }
-import ./logs { BadLine, Logs }
+import ./logs { BadLine, Logs, Prefixes }
 import ./order { Loop }
 import ./report
 import ./story { Story }
@@ -14,11 +14,18 @@ import ./story { Story }
 data Options {
   files: Files,
   line: Text?,  // mark what could have influenced this line, and what was independent of it
+  send: Prefix = "send=",  // how a word starts if it names a message that was sent
+  recv: Prefix = "recv=",  // how a word starts if it names a message that was received
 }
+  where not send.starts_with(recv) and not recv.starts_with(send),
+    "neither of --send and --recv may start with the other"
 
 type Files = List<cli.File> where it.size > 0
+type Prefix = Text where it.words().first() == it, "has to be one word"
 
-Options is cli.Cli { files as "LOG", line as "-l --line LOG:NUMBER" }
+Options is cli.Cli {
+  files as "LOG", line as "-l --line LOG:NUMBER", send as "--send PREFIX", recv as "--recv PREFIX"
+}
 
 table Outcome   | exit_code: u8 {
   contradiction | 1
@@ -30,13 +37,13 @@ data Failure { outcome: Outcome, message: Text }
 
 fn bad_input(message: Str) -> Failure { Failure { outcome: :bad_input, message } }
 
-fn read_logs(files: [cli.File]) -> Logs {
+fn read_logs(files: [cli.File], prefixes: Prefixes) -> Logs {
   var all = Logs()
   for file in files {
     name = file.text()
     if all.names.has(name) { fail bad_input("{name} is given twice") }
     contents = io.reader(file.path()).read_all() catch e { fail bad_input(e.unquoted()) }
-    all.add(name, contents) catch BadLine(bad) {
+    all.add(name, contents, prefixes) catch BadLine(bad) {
       fail bad_input("{name}:{bad.number}: {bad.fault.message}")
     }
   }
@@ -58,7 +65,7 @@ fn merge(all: Logs) -> Story {
 }
 
 fn run(options: Options) {
-  all = read_logs(options.files)
+  all = read_logs(options.files, Prefixes { send: options.send, receive: options.recv })
   chosen = options.line.map(label => find_line(all, label))
   merged = merge(all)
   for doubt in merged.doubts {

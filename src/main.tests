@@ -62,6 +62,19 @@ test "--line marks how each line is related to the chosen one" with scenarios {
   })
 }
 
+test "--send and --recv choose other words for messages" with scenarios {
+  with_logs(() => {
+    write_file("a", "2027-01-06T10:00:05Z tx:7")
+    write_file("b", "2027-01-06T10:00:00Z rx:7 recv=ignored")
+    ran = run_command("a b --send tx: --recv rx:")
+    expect ran.stdout.contains("| 2027-01-06T10:00:05Z +5s  b:1") and ran.stderr == ""
+
+    // Each of these would match no word, or make one word both a send and a receipt.
+    expect run_command(each("a --send=", "a --recv 'got '", "a --send id --recv id=")).exit_code
+      == 2
+  })
+}
+
 test "a contradiction is reported as a loop, with no timeline" with scenarios {
   expected = """
     cause: the logs contradict each other, since this line would have to come before itself:

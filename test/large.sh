@@ -1,0 +1,34 @@
+#!/bin/sh
+# Runs a million lines through the built program. One message is relayed around 100 machines, and
+# each machine's clock is a second behind the one before, so nearly every line has to be nudged.
+set -eu
+
+awk 'BEGIN {
+  for (machine = 0; machine < 100; machine++) {
+    file = sprintf("m%02d", machine)
+    for (lap = 0; lap < 10000; lap++) {
+      hop = lap * 100 + machine
+      ms = (100 - machine) * 1000 + lap
+      printf "2027-01-06T10:%02d:%02d.%03dZ recv=%d send=%d\n",
+        ms / 60000, ms / 1000 % 60, ms % 1000, hop, hop + 1 > file
+    }
+    close(file)
+  }
+}'
+
+# The last machine is given first, so the order of the arguments is no help.
+"$PROGRAM" $(ls -r m??) --line m00:5001 > out 2> err
+[ "$(cat err)" = 'cause: warning: m00:1 receives 0, which no log sends' ]
+grep -qxF '# 1,000,000 lines from 100 logs. 990,000 nudged forward.' out
+grep -qxF '# before: 500,000 lines could have influenced m00:5001.' out
+grep -qxF '# after: 499,999 lines could have been influenced by it.' out
+head -n 1000000 out | awk '$NF != "send=" NR { print "out of order: " $0; exit 1 }'
+
+# If the first line answers the last, the loop takes in every line, but its report stays short.
+echo '2027-01-06T10:00:00Z send=0' >> m99
+code=0
+"$PROGRAM" m?? > out 2> err || code=$?
+[ "$code" = 1 ]
+[ ! -s out ]
+grep -qF 'sends 0 to' err
+[ "$(wc -l < err)" -le 402 ]

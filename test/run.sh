@@ -1,0 +1,24 @@
+#!/bin/sh
+# Tries the built program on real files and pipes. It runs in an empty folder.
+set -eu
+
+echo '2027-01-06T10:00:05Z send=m' > fast
+echo '2027-01-06T10:00:00Z recv=m' > slow
+"$PROGRAM" slow fast > out
+cat > expected <<'END'
+  2027-01-06T10:00:05Z      fast:1  send=m
+| 2027-01-06T10:00:05Z +5s  slow:1  recv=m
+END
+head -n 2 out | diff expected -
+
+# A log may come from a pipe, as it does when it has to be unpacked first.
+cat slow | "$PROGRAM" fast /dev/stdin > out
+grep -qF '+5s  /dev/stdin:1  recv=m' out
+
+# Output that was lost is never reported as a success.
+if [ -w /dev/full ]; then
+  code=0
+  "$PROGRAM" slow fast > /dev/full 2> err || code=$?
+  [ "$code" = 3 ]
+  grep -qF 'the timeline is incomplete' err
+fi

@@ -19,3 +19,15 @@
    otherwise.
 6. Logs that contradict each other get no timeline. They get a loop of real lines, each of which
    has to come before the next. Logs with no such loop are never called contradictory.
+
+## Other rules
+- Lines with the same time and no chain between them are listed in an order that depends only on the
+  logs and the order of the arguments.
+- All times are shown with 0, 3, 6 or 9 decimals, whichever is the fewest that loses nothing. Digits
+  after the ninth are dropped as a log is read.
+- A log is refused if its first line has no time, or if a line starts like a date and an hour but
+  isn't a valid time. So is a log whose name is given twice.
+- Identifiers are compared byte for byte. A bare `send=` or `recv=` names no message.
+- A contradiction is reported as one loop, even if there are more, and it may not be the shortest.
+  No warnings are printed with it.
+- Control characters other than tabs, and bytes that aren't UTF-8, are shown as U+FFFD in a log's text.

@@ -1,3 +1,100 @@
 # Cause Before Effect
 
-Merges logs from machines whose clocks disagree into one timeline. SPEC.md has the brief.
+`cause` merges logs from machines whose clocks disagree into one timeline. It uses the messages
+between them to work out what must have happened first, and nudges times forward only as far as that
+needs.
+
+Build it with `stet release -o out/cause`, and put out/ on your PATH. These examples run in examples/.
+
+    $ cause web.log api.log db.log
+      2027-01-06T09:59:59.900Z          db.log:1   vacuum started
+    ~ 2027-01-06T10:00:00.100Z          web.log:1  POST /checkout send=req-7
+    | 2027-01-06T10:00:00.180Z          web.log:2  health check passed
+    ~ 2027-01-06T10:00:00.310Z          api.log:1  charging order 7 recv=req-7
+    | 2027-01-06T10:00:00.320Z          api.log:2  UPDATE orders send=sql-1
+    | 2027-01-06T10:00:00.320Z +0.300s  db.log:2   waiting for a lock recv=sql-1
+    | 2027-01-06T10:00:00.320Z +0.250s  db.log:3   lock timeout send=err-1
+    | 2027-01-06T10:00:00.350Z          db.log:4   vacuum finished
+    ~ 2027-01-06T10:00:00.390Z          api.log:3  query failed recv=err-1 send=res-7
+    | 2027-01-06T10:00:00.460Z          web.log:3  500 Internal Server Error recv=res-7
+
+    # 10 lines from 3 logs. 2 nudged forward.
+    # | must follow the row above.  ~ has no chain to the row above, and may have come first.
+
+The database's clock is slow, so two of its lines were nudged, by the amounts shown. Times are in UTC.
+
+## What could have influenced a line?
+
+    $ cause web.log api.log db.log --line api.log:3
+    before        2027-01-06T09:59:59.900Z          db.log:1   vacuum started
+    before      ~ 2027-01-06T10:00:00.100Z          web.log:1  POST /checkout send=req-7
+    independent | 2027-01-06T10:00:00.180Z          web.log:2  health check passed
+    before      ~ 2027-01-06T10:00:00.310Z          api.log:1  charging order 7 recv=req-7
+    before      | 2027-01-06T10:00:00.320Z          api.log:2  UPDATE orders send=sql-1
+    before      | 2027-01-06T10:00:00.320Z +0.300s  db.log:2   waiting for a lock recv=sql-1
+    before      | 2027-01-06T10:00:00.320Z +0.250s  db.log:3   lock timeout send=err-1
+    independent | 2027-01-06T10:00:00.350Z          db.log:4   vacuum finished
+    chosen      ~ 2027-01-06T10:00:00.390Z          api.log:3  query failed recv=err-1 send=res-7
+    after       | 2027-01-06T10:00:00.460Z          web.log:3  500 Internal Server Error recv=res-7
+
+    # 10 lines from 3 logs. 2 nudged forward.
+    # | must follow the row above.  ~ has no chain to the row above, and may have come first.
+    # before: 6 lines could have influenced api.log:3.
+    # after: 1 line could have been influenced by it.
+    # independent: 2 lines had no chain to or from it.
+
+Name the log just as you gave it. To see one group alone, pipe the output to `grep ^before`.
+
+## When the logs contradict each other
+
+    $ cause web.log api-shuffled.log db.log
+    cause: the logs contradict each other, since this line would have to come before itself:
+      api-shuffled.log:1  query failed send=res-7 recv=err-1
+          is earlier in the same log than
+      api-shuffled.log:3  UPDATE orders send=sql-1
+          sends sql-1 to
+      db.log:2  waiting for a lock recv=sql-1
+          is earlier in the same log than
+      db.log:3  lock timeout send=err-1
+          sends err-1 to
+      api-shuffled.log:1  (the line that this loop began with)
+
+The exit code is 0 for a timeline, 1 for a contradiction, 2 for input or options that can't be used,
+and 3 if the output couldn't be written. Loops, errors and warnings go to standard error.
+
+## What a log looks like
+
+- Give one file for each machine, with its lines in the order that they happened. If a machine
+  has several logs with no common order, give each as a file of its own.
+- A line starts with a time, such as `2027-01-06T10:00:00.250+01:00` or `2027-01-06 10:00:00,250`.
+  The time is taken as UTC unless an offset is joined to it, with no space.
+- A later line with no time, as in a stack trace, takes that of the line above. Blank lines are skipped.
+- The word `send=ID` is a send, and `recv=ID` is a receipt. Words end at whitespace. If your logs
+  say `tx:ID` and `rx:ID`, pass `--send tx: --recv rx:`.
+- A line may have several of these words, and its receipts count as coming before its sends.
+- A message may be received many times, or never. A receipt with no send gets a warning.
+- If a machine sends an identifier again, receipts are linked to its first send, with a warning. If
+  two machines send the same one, the logs are refused.
+
+"Independent" means that these logs show no chain. A message that wasn't logged can't be seen.
+
+The logs are held in memory. A million short lines take about 1.3 seconds and 400 MB.
+
+## What's proved, and what's tested
+
+These are proved of the merge, for any lines once they've been read:
+- A receipt is placed after the first send of its message, and its time is no earlier.
+- Each machine's lines keep their order, and their times never go back.
+- Every line has exactly one place, and the places are in order of time.
+- No time moves back, and none could be earlier without breaking the rules above.
+- A line is marked `before`, `after` or `|` if a chain of messages and log order shows it, and never
+  otherwise.
+- Logs that contradict each other get no timeline. Each step of a reported loop is a message or the
+  order of one log, so logs with no such loop are never called contradictory.
+
+These are only tested, by examples and by comparing the whole command with a slow model:
+- Reading the times and identifiers from the logs, and printing the results.
+- That a loop has at most two lines of each machine, and that two senders are always refused.
+- That the merge finishes without crashing, which is also tried on a million lines.
+
+The options and the warnings are tested by examples alone.

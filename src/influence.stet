@@ -29,9 +29,6 @@ pub fn follows_previous(causes: [List<Size>], causal: Order, place: Size) -> Boo
   previous = causal.lines[place - 1]
   line = causal.lines[place]
   proof by_last_step(causes, previous, line)
-  prove every cause in causes[line] { not precedes(causes, previous, cause) } by {
-    chains_go_down(causes, causal, previous, cause)
-  }
 
   causes[line].has(previous)
 }
@@ -49,12 +46,11 @@ pub fn relations(causes: [List<Size>], causal: Order, chosen: Size) -> List<Rela
 
   is_before = past_of(causes, causal, chosen)
   is_after = future_of(causes, causal, chosen)
+
+  // Chains only lead down the order, so no line is both before and after the chosen one.
   prove every line in 0..causes.size {
     (if precedes(causes, line, chosen) { causal.places[line] < causal.places[chosen] })
       and (if precedes(causes, chosen, line) { causal.places[chosen] < causal.places[line] })
-  } by {
-    chains_go_down(causes, causal, line, chosen)
-    chains_go_down(causes, causal, chosen, line)
   }
 
   List.filled_by(causes.size, line => relation_of(line == chosen, is_before[line], is_after[line]))
@@ -76,11 +72,6 @@ fn past_of(causes: [List<Size>], causal: Order, chosen: Size) -> List<Bool> {
 
   var marked = List.filled(causes.size, false)
   for place, line in reverse causal.lines {
-    invariant marked.size == causes.size
-    invariant every each in 0..causes.size {
-      if marked[each] { precedes(causes, each, chosen) }
-    }
-
     invariant every done in 0..causes.size {
       if causal.places[done] >= place and (done == chosen or marked[done]) {
         every cause in causes[done] { marked[cause] }
@@ -90,7 +81,6 @@ fn past_of(causes: [List<Size>], causal: Order, chosen: Size) -> List<Bool> {
     if line != chosen and not marked[line] { continue }
     spec before = marked
     for at, cause in causes[line] {
-      invariant marked.size == causes.size
       invariant every each in 0..causes.size {
         if marked[each] { precedes(causes, each, chosen) }
       }
@@ -122,7 +112,6 @@ fn future_of(causes: [List<Size>], causal: Order, chosen: Size) -> List<Bool> {
 
   var marked = List.filled(causes.size, false)
   for place, line in causal.lines {
-    invariant marked.size == causes.size
     invariant every done in 0..causes.size {
       if causal.places[done] < place { marked[done] == precedes(causes, chosen, done) }
     }

@@ -66,8 +66,6 @@ fn first_sends(lines: [Line]) -> Map<MessageId, Size> {
 
   var senders = Map<MessageId, Size>()
   for index, line in lines {
-    invariant has_first_sends(lines, senders, index)
-
     for at, id in line.sent {
       invariant has_first_sends(lines, senders, index)
       invariant every done in line.sent[..at] { senders.has(done) }

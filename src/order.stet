@@ -47,12 +47,10 @@ pub fn causal_order(causes: [List<Size>]) -> Order {
   var search = Search { order: [], progress: List.filled(causes.size, Progress.unseen), path: [] }
   for start in 0..causes.size {
     invariant search.is_sound(causes) and search.path.is_empty()
-    invariant every line in 0..start { search.progress[line] is :placed(_) }
 
     if search.progress[start] is :unseen { search.enter(start) }
     while not search.path.is_empty() {
       invariant search.is_sound(causes)
-      invariant every line in 0..=start { search.progress[line] is not :unseen }
 
       search.step(causes)
     }

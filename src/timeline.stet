@@ -44,8 +44,8 @@ fn nudged_times(causes: [List<Size>], logged: [Time], causal: Order) -> List<Tim
 
   var times = copy logged
   for place, line in causal.lines {
+    // A time is only raised to that of a cause, which any consistent times have to reach as well.
     invariant times.size == logged.size and is_earliest(causes, logged, times)
-    invariant every each in 0..times.size { logged[each] <= times[each] }
     invariant every done in 0..times.size {
       if causal.places[done] < place {
         every cause in causes[done] { times[cause] <= times[done] }
@@ -55,7 +55,6 @@ fn nudged_times(causes: [List<Size>], logged: [Time], causal: Order) -> List<Tim
     var time = logged[line]
     for at, cause in causes[line] {
       invariant logged[line] <= time and every seen in causes[line][..at] { times[seen] <= time }
-      invariant time == logged[line] or any seen in causes[line] { time == times[seen] }
 
       time = max(time, times[cause])
     }

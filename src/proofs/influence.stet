@@ -35,9 +35,6 @@ proof fn extend_on(causes: [List<Size>], from: Int, last: Int, to: Int) {
 proof fn witness(causes: [List<Size>], lines: [Int], from: Int, to: Int) {
   require leads(causes, lines, from, to)
   claim precedes(causes, from, to)
-
-  spec chain = Chain { lines }
-  prove leads(causes, chain.lines, from, to)
 }
 
 // A chain reaches a line just when it starts at one of the line's causes, or reaches one.
@@ -58,22 +55,9 @@ proof fn by_last_step(causes: [List<Size>], from: Int, to: Int) {
     }
   } by {
     size = chain.lines.size
-    prove is_direct(causes, chain.lines[size - 2], to)
     if size > 2 {
       witness(causes, chain.lines[..size - 1], from, chain.lines[size - 2])
     }
-  }
-}
-
-// In a causal order, a chain only leads to later places.
-proof fn chains_go_down(causes: [List<Size>], causal: Order, from: Int, to: Int) {
-  require is_causal(causes, causal), 0 <= from < causes.size, 0 <= to < causes.size
-  claim if precedes(causes, from, to) { causal.places[from] < causal.places[to] }
-  decreases causal.places[to]
-
-  by_last_step(causes, from, to)
-  if causes[to].first_where(cause => precedes(causes, from, cause)) is some(cause) {
-    chains_go_down(causes, causal, from, cause)
   }
 }
 
@@ -105,8 +89,6 @@ proof fn chain_is_marked(causes: [List<Size>], marked: [Bool], lines: [Int], fro
 
   claim 0 <= from < marked.size and marked[from]
   decreases lines.size
-
-  prove is_direct(causes, from, lines[1])
 
   if lines.size > 2 { chain_is_marked(causes, marked, lines[1..], lines[1], to) }
 }

@@ -25,6 +25,18 @@ pub spec fn is_message(lines: [Line], send: Int, receipt: Int) -> Bool {
   0 <= receipt < lines.size and any id in lines[receipt].received { is_first_send(lines, send, id) }
 }
 
+// Only a machine's own sends have a known order. So without this, which send is the first would
+// depend on the order in which the logs were given.
+pub spec fn has_one_sender_each(lines: [Line]) -> Bool {
+  every one in lines {
+    every other in lines {
+      every id in one.sent {
+        if other.sent.has(id) { one.machine == other.machine }
+      }
+    }
+  }
+}
+
 pub spec fn is_clash(lines: [Line], clash: TwoSenders) -> Bool {
   clash.first < lines.size
     and clash.second < lines.size
@@ -41,6 +53,7 @@ pub spec fn are_causes_of(lines: [Line], effect: Int, causes: [Size]) -> Bool {
 }
 
 pub fn link(lines: [Line]) -> Links {
+  claim succeeds == has_one_sender_each(lines)
   claim if succeeds {
     result.causes.size == lines.size
       and every effect, causes in result.causes { are_causes_of(lines, effect, causes) }
@@ -93,6 +106,7 @@ fn causes_of(lines: [Line], senders: Map<MessageId, Size>, effect: Size) -> List
 
 fn find_doubts(lines: [Line], senders: Map<MessageId, Size>) -> List<Doubt> {
   proved require has_first_sends(lines, senders, lines.size)
+  claim succeeds == has_one_sender_each(lines)
   claim if fails TwoSenders(clash) { is_clash(lines, clash) }
 
   var doubts = List<Doubt>()

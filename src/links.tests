@@ -25,3 +25,11 @@ test "only the first send of a retried message surely came first" {
 test "two machines can't send the same identifier" {
   expect links_of(["1 send=m", "2 recv=m", "3 send=m"]) fails TwoSenders { first: 0, second: 2, .. }
 }
+
+test "a second sender is refused wherever its word stands, and with no receipt" {
+  expect links_of(["1 send=x send=m, 2 send=m", "3 send=y, 4 send=z send=m"]) fails TwoSenders {
+    first: 0,
+    second: 3,
+    ..,
+  }
+}

@@ -1,6 +1,6 @@
 // Merges the logs into one story. The claims here state the rules in terms of the log lines.
 import ./influence { Relation }
-import ./links { Doubt, are_causes_of, is_message }
+import ./links { Doubt, are_causes_of, has_one_sender_each, is_message }
 import ./logs { Line, Logs, is_grouped }
 import ./loops { is_contradiction }
 import ./order { Loop, is_causal, lists_each_once }
@@ -13,6 +13,7 @@ pub type Story {
   pub readonly doubts: List<Doubt>,
 }
   claim are_causes(@logs.lines, @causes) and is_causal(@causes, @timeline.order)
+  claim has_one_sender_each(@logs.lines)
 
 spec fn are_causes(lines: [Line], causes: [List<Size>]) -> Bool {
   causes.size == lines.size
@@ -57,6 +58,7 @@ pub fn Story.of(all: Logs) -> Story {
   }
 
   claim if fails Loop(found) { is_contradiction(lines, found.lines) }
+  claim (fails links.TwoSenders(_)) == not has_one_sender_each(lines)
   claim if fails links.TwoSenders(clash) { links.is_clash(lines, clash) }
 
   links.Links { causes, doubts } = links.link(all.lines)

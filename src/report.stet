@@ -6,7 +6,7 @@ import ./links { Doubt, TwoSenders }
 import ./logs { Logs }
 import ./order { Loop }
 import ./stamps { Precision }
-import ./story { Story }
+import ./story { Story, is_chained }
 
 // Passes the timeline to `add`, a row at a time. If a line is chosen, each row begins with its
 // relation to that line.
@@ -29,6 +29,13 @@ pub fn write_timeline<E>(merged: Story, chosen: Size?, add: fn([u8]) fails E) {
 
 // A listing has to put one row above another, so this says whether that order means anything.
 fn gutter(merged: Story, place: Size) -> Str {
+  spec listed = merged.timeline.order.lines
+  require place < merged.logs.lines.size
+  claim (result == "|")
+    == (place > 0 and is_chained(merged.logs.lines, listed[place - 1], listed[place]))
+
+  claim (result == "~") == (place > 0 and result != "|")
+
   if place == 0 { " " } else if merged.follows_previous(place) { "|" } else { "~" }
 }
 

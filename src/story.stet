@@ -1,10 +1,12 @@
 // Merges the logs into one story. The claims here state the rules in terms of the log lines.
-import ./influence { Relation }
+import ./influence { Chain, Relation, precedes }
 import ./links { Doubt, are_causes_of, has_one_sender_each, is_message }
 import ./logs { Line, Logs, is_grouped }
-import ./loops { is_contradiction }
+import ./loops { is_contradiction, is_evidence }
 import ./order { Loop, is_causal, lists_each_once }
 import ./timeline { Timeline, is_by_time, is_consistent, is_earliest }
+
+part proofs/story
 
 pub type Story {
   pub readonly logs: read Logs,
@@ -44,6 +46,18 @@ spec fn keeps_machines_in_order(lines: [Line], shown: Timeline) -> Bool {
   }
 }
 
+spec fn is_chain(lines: [Line], steps: [Int], from: Int, to: Int) -> Bool {
+  steps.size >= 2
+    and steps[0] == from
+    and steps[steps.size - 1] == to
+    and every at in 1..steps.size { is_evidence(lines, steps[at - 1], steps[at]) }
+}
+
+// Some chain of messages and log order leads from one line to the other.
+pub spec fn is_chained(lines: [Line], from: Int, to: Int) -> Bool {
+  any chain: Chain { is_chain(lines, chain.lines, from, to) }
+}
+
 pub fn Story.of(all: Logs) -> Story {
   spec lines = all.lines
   claim if succeeds { result.logs.lines == lines }
@@ -80,24 +94,32 @@ pub fn Story.of(all: Logs) -> Story {
 
 // Whether the row at this place has to come after the row above it.
 pub fn Story.follows_previous(self, place: Size) -> Bool {
+  spec listed = @timeline.order.lines
+  require 0 < place < @logs.lines.size
+  claim result == is_chained(@logs.lines, listed[place - 1], listed[place])
+
+  proof causes_match_evidence(@logs.lines, @causes, listed[place - 1], listed[place])
   influence.follows_previous(@causes, @timeline.order, place)
 }
 
 // How each line is related to the chosen one.
 pub fn Story.relations_to(self, chosen: Size) -> List<Relation> {
-  influence.relations(@causes, @timeline.order, chosen)
-}
-
-// If each line is shown before the next in its log, it's shown before all the later ones.
-proof fn log_order_is_kept(lines: [Line], shown: Timeline, earlier: Int, later: Int) {
-  require is_grouped(lines), 0 <= earlier < later < lines.size
-  require lines[earlier].machine == lines[later].machine
-  require every below in 1..lines.size {
-    if links.is_line_above(lines, below - 1, below) { is_shown_before(shown, below - 1, below) }
+  spec lines = @logs.lines
+  require chosen < @logs.lines.size
+  claim result.size == lines.size
+  claim every line, relation in result {
+    (relation is :chosen) == (line == chosen)
+      and (relation is :before) == is_chained(lines, line, chosen)
+      and (relation is :after) == is_chained(lines, chosen, line)
   }
 
-  claim is_shown_before(shown, earlier, later)
-  decreases later
+  prove every line in 0..lines.size {
+    precedes(@causes, line, chosen) == is_chained(lines, line, chosen)
+      and precedes(@causes, chosen, line) == is_chained(lines, chosen, line)
+  } by {
+    causes_match_evidence(lines, @causes, line, chosen)
+    causes_match_evidence(lines, @causes, chosen, line)
+  }
 
-  if earlier + 1 < later { log_order_is_kept(lines, shown, earlier, later - 1) }
+  influence.relations(@causes, @timeline.order, chosen)
 }

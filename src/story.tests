@@ -21,3 +21,13 @@ test "a clock that steps back doesn't reorder its own log" {
 test "when every time is the same, the messages still decide" {
   expect listing(["1 recv=y", "1 recv=x send=y", "1 send=x"]) == "c:1@1 b:1@1 a:1@1"
 }
+
+test "a chain may pass through lines that send nothing" {
+  all = logs_of(["5 send=q, 6 idle", "1 recv=q, 2 idle, 3 send=r", "9 idle, 9 recv=r"])
+  story = Story.of(all)
+  expect story.relations_to(3)
+    == [:before, :independent, :before, :chosen, :after, :independent, :after]
+
+  expect story.timeline.order.lines == [0, 2, 3, 4, 1, 5, 6]
+  expect [1, 2, 3, 4, 5, 6].filter(place => story.follows_previous(place)) == [1, 2, 3, 6]
+}

@@ -17,7 +17,7 @@ proof fn extend_back(causes: [List<Size>], from: Int, next: Int, to: Int) {
 }
 
 // A chain can be given one more step at its end.
-proof fn extend_on(causes: [List<Size>], from: Int, last: Int, to: Int) {
+pub proof fn extend_on(causes: [List<Size>], from: Int, last: Int, to: Int) {
   require is_direct(causes, last, to), from == last or precedes(causes, from, last)
   claim precedes(causes, from, to)
 

@@ -47,10 +47,13 @@ pub fn causal_order(causes: [List<Size>]) -> Order {
   var search = Search { order: [], progress: List.filled(causes.size, Progress.unseen), path: [] }
   for start in 0..causes.size {
     invariant search.is_sound(causes) and search.path.is_empty()
+    invariant every line in 0..start { search.progress[line] is not :unseen }
 
     if search.progress[start] is :unseen { search.enter(start) }
     while not search.path.is_empty() {
       invariant search.is_sound(causes)
+      invariant every line in 0..=start { search.progress[line] is not :unseen }
+      decreases (search.unseen_count(), search.path.size, search.causes_left(causes))
 
       search.step(causes)
     }
@@ -98,6 +101,20 @@ spec fn Search.is_sound(self, causes: [List<Size>]) -> Bool {
     }
 }
 
+// Each step enters a line, places one, or moves past a cause, and so lowers one of these in turn.
+spec fn Search.work_left(self, causes: [List<Size>]) -> (Int, Int, Int) {
+  (@unseen_count(), @path.size, @causes_left(causes))
+}
+
+spec fn Search.unseen_count(self) -> Int { @progress.count(progress => progress is :unseen) }
+
+// How many causes of the last line in the path are still to be looked at.
+spec fn Search.causes_left(self, causes: [List<Size>]) -> Int {
+  line = @path.last() else return 0
+  some(:waiting(_, causes_placed)) = @progress.get(line) else return 0
+  max((causes.get(line)?.size else 0) - causes_placed, 0)
+}
+
 fn Search.enter(edit self, line: Size) {
   @progress[line] = :waiting(@path.size, 0)
   @path.push(line)
@@ -106,7 +123,10 @@ fn Search.enter(edit self, line: Size) {
 // Looks at the next cause of the last line in the path, or places that line if none is left.
 fn Search.step(edit self, causes: [List<Size>]) {
   proved require @is_sound(causes) and not @path.is_empty()
-  claim if succeeds { @is_sound(causes) }
+  claim if succeeds {
+    @is_sound(causes) and @work_left(causes) < (old self).work_left(causes)
+  }
+
   claim if fails Loop(found) { is_loop(causes, found.lines) }
   claim every line, was in old @progress {
     if was is not :unseen { @progress[line] is not :unseen }

@@ -60,6 +60,9 @@ pub spec fn is_chained(lines: [Line], from: Int, to: Int) -> Bool {
 
 pub fn Story.of(all: Logs) -> Story {
   spec lines = all.lines
+
+  claim never panics
+  claim terminates
   claim if succeeds { result.logs.lines == lines }
   claim if succeeds { keeps_messages_in_order(lines, result.timeline) }
   claim if succeeds { keeps_machines_in_order(lines, result.timeline) }
@@ -96,6 +99,7 @@ pub fn Story.of(all: Logs) -> Story {
 pub fn Story.follows_previous(self, place: Size) -> Bool {
   spec listed = @timeline.order.lines
   require 0 < place < @logs.lines.size
+  claim never panics
   claim result == is_chained(@logs.lines, listed[place - 1], listed[place])
 
   proof causes_match_evidence(@logs.lines, @causes, listed[place - 1], listed[place])
@@ -106,6 +110,7 @@ pub fn Story.follows_previous(self, place: Size) -> Bool {
 pub fn Story.relations_to(self, chosen: Size) -> List<Relation> {
   spec lines = @logs.lines
   require chosen < @logs.lines.size
+  claim never panics
   claim result.size == lines.size
   claim every line, relation in result {
     (relation is :chosen) == (line == chosen)

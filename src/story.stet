@@ -46,7 +46,7 @@ spec fn keeps_machines_in_order(lines: [Line], shown: Timeline) -> Bool {
   }
 }
 
-spec fn is_chain(lines: [Line], steps: [Int], from: Int, to: Int) -> Bool {
+pub spec fn is_chain(lines: [Line], steps: [Int], from: Int, to: Int) -> Bool {
   steps.size >= 2
     and steps[0] == from
     and steps[steps.size - 1] == to

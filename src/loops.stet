@@ -20,15 +20,26 @@ pub spec fn is_contradiction(lines: [Line], steps: [Size]) -> Bool {
   steps.size > 0 and is_trail(lines, steps) and is_evidence(lines, steps[steps.size - 1], steps[0])
 }
 
+// Two steps are on one machine only if they're neighbors, so no machine has three.
+pub spec fn visits_each_once(lines: [Line], steps: [Size]) -> Bool {
+  (every step in steps { step < lines.size }) and every later in 0..steps.size {
+    every earlier in 0..later {
+      if lines[steps[earlier]].machine == lines[steps[later]].machine {
+        earlier + 1 == later and steps[earlier] < steps[later]
+      }
+    }
+  }
+}
+
 // The result begins at a receipt, and has at most two lines of each machine: the one where the loop
 // arrives, and the one where it leaves.
 pub fn shortened(lines: [Line], steps: [Size]) -> List<Size> {
   proved require is_contradiction(lines, steps)
-  claim is_contradiction(lines, result)
+  claim is_contradiction(lines, result) and visits_each_once(lines, result)
 
   var kept: List<Size> = [steps[0]]
   for at in 1..steps.size {
-    invariant is_trail(lines, kept) and kept.size > 0
+    invariant is_trail(lines, kept) and kept.size > 0 and visits_each_once(lines, kept)
     invariant kept[0] == steps[0] and kept[kept.size - 1] == steps[at - 1]
 
     step = steps[at]
@@ -37,11 +48,9 @@ pub fn shortened(lines: [Line], steps: [Size]) -> List<Size> {
       // Coming back above where we left this machine closes a smaller loop.
       if step < kept[left] { return [step] + kept[left..] }
 
-      // Coming back below it makes the detour needless, since the log's own order leads here.
-      if step > kept[left] {
-        arrived = left > 0 and lines[kept[left - 1]].machine == machine and kept[left - 1] < step
-        kept.truncate(if arrived { left } else { left + 1 })
-      }
+      // Coming back there or below makes the detour needless, since the log's own order leads here.
+      arrived = left > 0 and lines[kept[left - 1]].machine == machine
+      kept.truncate(if arrived or step == kept[left] { left } else { left + 1 })
     }
 
     kept.push(step)

@@ -29,3 +29,8 @@ test "a loop that visits a machine twice gives way to a smaller one" {
   expect shortened(all.lines, [0, 3, 1, 2]) == [0, 1, 2]
   expect shortened(all.lines, [1, 2, 0, 3]) == [0, 1, 2]
 }
+
+test "a detour that returns to the same line is left out" {
+  all = logs_of(["1 recv=y recv=r send=q send=x", "1 recv=q send=r", "1 recv=x send=y"])
+  expect shortened(all.lines, [0, 1, 0, 2]) == [0, 2]
+}

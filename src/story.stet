@@ -75,6 +75,7 @@ pub fn Story.of(all: Logs) -> Story {
   }
 
   claim if fails Loop(found) { is_contradiction(lines, found.lines) }
+  claim if fails Loop(found) { loops.visits_each_once(lines, found.lines) }
   claim (fails links.TwoSenders(_)) == not has_one_sender_each(lines)
   claim if fails links.TwoSenders(clash) { links.is_clash(lines, clash) }
 

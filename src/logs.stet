@@ -38,8 +38,35 @@ pub spec fn is_grouped(lines: [Line]) -> Bool {
 
 pub fn Logs.new() -> Logs { Logs {} }
 
+// `lines` has one line for each row of `contents` that isn't blank, in order and with its number.
+pub spec fn are_lines_of(contents: [u8], machine: Int, lines: [Line]) -> Bool {
+  rows = without_byte_order_mark(contents).parts('\n')
+  (every line in lines { line.machine == machine }) and has_first_rows(lines, rows, rows.size)
+}
+
+// The same, for just the first `count` rows.
+spec fn has_first_rows(lines: [Line], rows: [List<u8>], count: Int) -> Bool {
+  (every line in lines {
+    1 <= line.number <= min(count, rows.size) and not rows[line.number - 1].trim().is_empty()
+  })
+    and (every at in 1..lines.size { lines[at - 1].number < lines[at].number })
+    and every at, row in rows {
+      if at < count and not row.trim().is_empty() {
+        any line in lines { line.number == at + 1 }
+      }
+    }
+}
+
 // Adds the log of one more machine.
 pub fn Logs.add(edit self, name: Str, contents: [u8], prefixes: Prefixes = Prefixes {}) {
+  claim if succeeds {
+    @names.size == old @names.size + 1 and (old @lines).is_prefix_of(@lines)
+  }
+
+  claim if succeeds {
+    are_lines_of(contents, old @names.size, @lines[old @lines.size..])
+  }
+
   lines = read_lines(@names.size, contents, prefixes)
   @names.push(name)
   @lines.append(lines)
@@ -57,9 +84,15 @@ pub table BadLabel | message: Str {
   no_such_line     | "that line is blank, or isn't in the log"
 }
 
+spec fn Logs.has_label(self, index: Int, label: Str) -> Bool {
+  line = @lines.get(index) else return false
+  (name, some(digits)) = label.cut_last(':') else return false
+  @names[line.machine] == name and digits.parse_digits(10) == line.number
+}
+
 // Finds the line that has this label.
 pub fn Logs.find(self, label: Str) -> Size {
-  claim if succeeds { result < @lines.size }
+  claim if succeeds { result < @lines.size and @has_label(result, label) }
 
   (name, some(digits)) = label.cut_last(':') else fail BadLabel.malformed
   number = digits.parse_digits(10) else fail BadLabel.malformed
@@ -68,15 +101,21 @@ pub fn Logs.find(self, label: Str) -> Size {
   found else fail BadLabel.no_such_line
 }
 
-const byte_order_mark = "\u{feff}"
+fn without_byte_order_mark(contents: [u8]) -> [u8] {
+  contents.strip_prefix("\u{feff}") else contents
+}
 
 fn read_lines(machine: Size, contents: [u8], prefixes: Prefixes) -> List<Line> {
-  claim if succeeds {
-    every line in result { line.machine == machine }
-  }
+  claim if succeeds { are_lines_of(contents, machine, result) }
+
+  spec rows = without_byte_order_mark(contents).parts('\n')
 
   var lines = List<Line>(), number = 0
-  for raw in (contents.strip_prefix(byte_order_mark) else contents).split('\n') {
+  for raw in without_byte_order_mark(contents).split('\n') {
+    invariant 0 <= number <= rows.size and _rest.remaining() == rows[number..]
+    invariant has_first_rows(lines, rows, number)
+    invariant every line in lines { line.machine == machine }
+
     number += 1
     if raw.trim().is_empty() { continue }
     stamped = stamps.read(raw.trim_end()) catch _ { fail BadLine { number, fault: :bad_time } }

@@ -45,6 +45,28 @@ pub spec fn is_clash(lines: [Line], clash: TwoSenders) -> Bool {
     and lines[clash.second].sent.has(clash.id)
 }
 
+// The index of the line that a doubt is about.
+spec fn Doubt.line(self) -> Int {
+  match self {
+    :never_sent(_, receipt) => receipt
+    :sent_again(_, _, again) => again
+  }
+}
+
+spec fn is_doubtful(lines: [Line], doubt: Doubt) -> Bool {
+  doubt.line() < lines.size and match doubt {
+    :never_sent(id, receipt) => lines[receipt].received.has(id)
+      and every line in lines { not line.sent.has(id) }
+    :sent_again(id, first, again) =>
+      lines[again].sent.has(id) and first < again and is_first_send(lines, first, id)
+  }
+}
+
+// `doubts` lists every receipt with no send and every repeated send, and nothing else.
+pub spec fn are_doubts_of(lines: [Line], doubts: [Doubt]) -> Bool {
+  every doubt: Doubt { doubts.has(doubt) == is_doubtful(lines, doubt) }
+}
+
 // `causes` lists all the direct causes of `effect`, and nothing else.
 pub spec fn are_causes_of(lines: [Line], effect: Int, causes: [Size]) -> Bool {
   (every cause in causes { cause < lines.size }) and every cause in 0..lines.size {
@@ -59,6 +81,7 @@ pub fn link(lines: [Line]) -> Links {
       and every effect, causes in result.causes { are_causes_of(lines, effect, causes) }
   }
 
+  claim if succeeds { are_doubts_of(lines, result.doubts) }
   claim if fails TwoSenders(clash) { is_clash(lines, clash) }
 
   senders = first_sends(lines)
@@ -104,18 +127,45 @@ fn causes_of(lines: [Line], senders: Map<MessageId, Size>, effect: Size) -> List
   causes
 }
 
+spec fn has_doubts_above(lines: [Line], doubts: [Doubt], index: Int) -> Bool {
+  every doubt: Doubt {
+    if is_doubtful(lines, doubt) and doubt.line() < index { doubts.has(doubt) }
+  }
+}
+
 fn find_doubts(lines: [Line], senders: Map<MessageId, Size>) -> List<Doubt> {
   proved require has_first_sends(lines, senders, lines.size)
   claim succeeds == has_one_sender_each(lines)
+  claim if succeeds { are_doubts_of(lines, result) }
   claim if fails TwoSenders(clash) { is_clash(lines, clash) }
 
   var doubts = List<Doubt>()
   for index, line in lines {
-    for id in line.received {
+    invariant every doubt in doubts { is_doubtful(lines, doubt) }
+    invariant has_doubts_above(lines, doubts, index)
+
+    for at, id in line.received {
+      invariant every doubt in doubts { is_doubtful(lines, doubt) }
+      invariant has_doubts_above(lines, doubts, index)
+      invariant every done in line.received[..at] {
+        senders.has(done) or doubts.has(:never_sent(done, index))
+      }
+
       if not senders.has(id) { doubts.push(:never_sent(id, index)) }
     }
 
-    for id in line.sent {
+    for at, id in line.sent {
+      invariant every doubt in doubts { is_doubtful(lines, doubt) }
+      invariant has_doubts_above(lines, doubts, index)
+      invariant every done in line.received {
+        senders.has(done) or doubts.has(:never_sent(done, index))
+      }
+
+      invariant every done in line.sent[..at] {
+        senders.get(done) is some(first)
+          and (first == index or doubts.has(:sent_again(done, first, index)))
+      }
+
       first = senders.get(id) else panic("everything that's sent has a first send")
       if lines[first].machine != line.machine { fail TwoSenders { id, first, second: index } }
       if first != index { doubts.push(:sent_again(id, first, index)) }

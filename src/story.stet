@@ -64,6 +64,7 @@ pub fn Story.of(all: Logs) -> Story {
   claim never panics
   claim terminates
   claim if succeeds { result.logs.lines == lines }
+  claim if succeeds { links.are_doubts_of(lines, result.doubts) }
   claim if succeeds { keeps_messages_in_order(lines, result.timeline) }
   claim if succeeds { keeps_machines_in_order(lines, result.timeline) }
   claim if succeeds { lists_each_once(result.timeline.order, lines.size) }

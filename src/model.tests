@@ -1,30 +1,24 @@
 // Compares the whole command with a slow model, which is written from SPEC.md and shares no code
 // with the program. It covers the parts that aren't proved: reading the logs, and the printed text.
 import server/scenarios { run_command, write_file }
+import ./drawn { Machine, Message, Options, Stamp, Step, Steps, label, log_of }
 import ./main
 
-// There are few of each, so that times tie and messages cross.
-type Machine = a | b | c
-type Message = p | q | r | s
-type Second = Int where 0 <= it <= 9
-data Step { machine: Machine, second: Second, receives: Message?, sends: Message? }
-type Steps = List<Step> where it.size <= 12
+const nanos_per_second = 1_000_000_000
 
-fn label(steps: [Step], at: Size) -> Text {
-  "{steps[at].machine.name}:{steps[..=at].count(step => step.machine == steps[at].machine)}"
+// The time on the line, or else on the nearest one above it in the same log.
+fn logged(steps: [Step], at: Size) -> Int? {
+  own = steps[..=at].filter(step => step.machine == steps[at].machine)
+  own.filter_map(step => step.stamp).last()?.nanos()
 }
 
-fn words(step: Step) -> Text {
-  var text = "work"
-  if step.receives is some(message) { text.add(" recv={message.name}") }
-  if step.sends is some(message) { text.add(" send={message.name}") }
-  text
+fn first_send(steps: [Step], message: Message) -> Size? {
+  steps.find_where(step => step.sends.has(message))
 }
 
 fn is_forced(steps: [Step], first: Size, second: Size) -> Bool {
   if steps[first].machine == steps[second].machine and first < second { return true }
-  message = steps[second].receives else return false
-  steps.find_where(step => step.sends == message) == first
+  steps[second].receives.any(message => first_send(steps, message) == first)
 }
 
 // Whether a chain leads from each step to each other one.
@@ -42,10 +36,26 @@ fn chains(steps: [Step]) -> List<List<Bool>> {
   leads
 }
 
+fn has_loop(steps: [Step]) -> Bool {
+  for at, leads in chains(steps) {
+    if leads[at] { return true }
+  }
+
+  false
+}
+
+fn is_sent_elsewhere(steps: [Step], message: Message, machine: Machine) -> Bool {
+  steps.any(step => step.machine != machine and step.sends.has(message))
+}
+
 fn has_two_senders(steps: [Step]) -> Bool {
-  steps.any(one => steps.any(other => {
-    one.sends is not none and one.sends == other.sends and one.machine != other.machine
-  }))
+  steps.any(step => step.sends.any(message => is_sent_elsewhere(steps, message, step.machine)))
+}
+
+// The steps that begin a log, but have no time.
+fn untimed_openings(steps: [Step]) -> List<Int> {
+  openings = Machine.all.filter_map(machine => steps.find_where(step => step.machine == machine))
+  openings.filter(at => steps[at].stamp is none)
 }
 
 // The steps that a report names, in the order that it names them.
@@ -63,9 +73,22 @@ fn expect_loop(steps: [Step], report: Str) {
   }
 }
 
-fn expect_timeline(steps: [Step], chosen: Size, output: Str) {
+// The fewest decimals that show all of these times.
+fn decimals_for(times: [Int]) -> Int {
+  [0, 3, 6].first_where(count => times.all(time => time % 10.pow(9 - count) == 0)) else 9
+}
+
+fn seconds_text(nanos: Int, decimals: Int) -> Text {
+  digits = (nanos % nanos_per_second).zero_pad(9)[..decimals]
+  "{nanos / nanos_per_second}{if decimals > 0 { "." } else { "" }}{digits}"
+}
+
+fn expect_timeline(steps: [Step], chosen: Size?, output: Str) {
   leads = chains(steps)
-  rows = output.cut_text("\n\n").0
+  times =
+    List.filled_by(steps.size, at => logged(steps, at) else panic("each log opens with a time"))
+  decimals = decimals_for(times)
+  rows = output.cut_text("\n#").0
   listed = named_in(steps, rows)
   expect listed.sorted() == List<Size>.filled_by(steps.size, at => at)
 
@@ -73,63 +96,62 @@ fn expect_timeline(steps: [Step], chosen: Size, output: Str) {
   for place, at in listed {
     expect not listed[place..].any(below => leads[below][at])
 
-    var second: Int = steps[at].second
-    for cause, step in steps {
-      if leads[cause][at] { second = max(second, step.second) }
+    var time = times[at]
+    for cause in 0..steps.size {
+      if leads[cause][at] { time = max(time, times[cause]) }
     }
 
-    expect second >= latest
-    latest = second
+    expect time >= latest
+    latest = time
 
-    var relation = "independent"
-    if at == chosen { relation = "chosen" }
-    if leads[at][chosen] { relation = "before" }
-    if leads[chosen][at] { relation = "after" }
+    var relation = ""
+    if chosen is some(line) {
+      relation = "independent"
+      if at == line { relation = "chosen" }
+      if leads[at][line] { relation = "before" }
+      if leads[line][at] { relation = "after" }
+    }
+
     gutter = if place == 0 { "" } else if leads[listed[place - 1]][at] { "|" } else { "~" }
-    nudge = if second == steps[at].second { "" } else { "+{second - steps[at].second}s" }
-    time = "2027-01-06T10:00:0{second}Z"
-    expected = "{relation} {gutter} {time} {nudge} {label(steps, at)} {words(steps[at])}"
+    nudge = if time == times[at] { "" } else { "+{seconds_text(time - times[at], decimals)}s" }
+    stamp = "2027-01-06T10:00:0{seconds_text(time, decimals)}Z"
+    expected = "{relation} {gutter} {stamp} {nudge} {label(steps, at)} {steps[at].words()}"
     expect rows.lines()[place].words().list() == expected.words().list()
   }
 }
 
-fn expect_model(steps: [Step], choice: u8) {
-  if steps.is_empty() { return }
-  chosen = Int(choice) % steps.size
+fn expect_model(steps: [Step], options: Options) {
   scenarios.run(main.main, autostart: false, () => {
-    for machine in Machine.all {
-      own = steps.filter(step => step.machine == machine)
-      lines = own.map(step => "2027-01-06T10:00:0{step.second}Z {words(step)}\n")
-      write_file(machine.name, lines.join(""))
-    }
+    for machine in Machine.all { write_file(machine.name, log_of(steps, machine)) }
 
-    ran = run_command("a b c --line {label(steps, chosen)}")
-    if has_two_senders(steps) {
+    ran = run_command(options.arguments(steps))
+    if not untimed_openings(steps).is_empty() or has_two_senders(steps) {
       expect ran.exit_code == 2 and ran.stdout == ""
     } else if has_loop(steps) {
       expect ran.exit_code == 1 and ran.stdout == ""
       expect_loop(steps, ran.stderr)
     } else {
       expect ran.exit_code == 0
-      expect_timeline(steps, chosen, ran.stdout)
+      expect_timeline(steps, options.chosen(steps), ran.stdout)
     }
   })
 }
 
-fn has_loop(steps: [Step]) -> Bool {
-  for at, leads in chains(steps) {
-    if leads[at] { return true }
-  }
+// Most long inputs would be refused. Each of the next three functions takes away one reason for
+// that, so that the tests reach what lies behind it.
 
-  false
+fn with_opening_times(steps: [Step]) -> List<Step> {
+  var timed = copy steps
+  for at in untimed_openings(steps) { timed[at].stamp = Stamp {} }
+  timed
 }
 
-// Drops each send that clashes with an earlier one, since most long inputs would be refused for
-// one.
+// Drops each send that clashes with an earlier one.
 fn with_one_sender_each(steps: [Step]) -> List<Step> {
   var kept = List<Step>()
   for step in steps {
-    kept.push(if has_two_senders(kept + [step]) { Step { ..step, sends: none } } else { step })
+    sends = step.sends.filter(message => not is_sent_elsewhere(kept, message, step.machine))
+    kept.push(Step { ..step, sends })
   }
 
   kept
@@ -138,22 +160,27 @@ fn with_one_sender_each(steps: [Step]) -> List<Step> {
 // Drops each receipt that no earlier step sent, so that the steps could really have happened.
 fn with_no_early_receipts(steps: [Step]) -> List<Step> {
   List.filled_by(steps.size, at => {
-    was_sent = steps[..at].any(step => step.sends == steps[at].receives)
-    if was_sent { steps[at] } else { Step { ..steps[at], receives: none } }
+    receives = steps[at].receives.filter(message => first_send(steps[..at], message) is not none)
+    Step { ..steps[at], receives }
   })
 }
 
-test "any logs get the model's answer" (steps: Steps, choice: u8) with scenarios {
-  expect_model(steps, choice)
+test "any logs get the model's answer" (steps: Steps, options: Options) with scenarios {
+  expect_model(steps, options)
 }
 
-test "logs with one sender for each message get it" (steps: Steps, choice: u8) with scenarios {
-  expect_model(with_one_sender_each(steps), choice)
+test "logs that open with a time get it" (steps: Steps, options: Options) with scenarios {
+  expect_model(with_opening_times(steps), options)
 }
 
-test "logs of a real run get a timeline, whatever the clocks say" (steps: Steps, choice: u8)
+test "logs with one sender for each message get it" (steps: Steps, options: Options)
     with scenarios {
-  real = with_no_early_receipts(with_one_sender_each(steps))
+  expect_model(with_one_sender_each(with_opening_times(steps)), options)
+}
+
+test "logs of a real run get a timeline, whatever the clocks say" (steps: Steps, options: Options)
+    with scenarios {
+  real = with_no_early_receipts(with_one_sender_each(with_opening_times(steps)))
   expect not has_loop(real)
-  expect_model(real, choice)
+  expect_model(real, options)
 }

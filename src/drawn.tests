@@ -1,0 +1,90 @@
+// The logs and options that are drawn for the slow model, and how they're written down.
+
+// There are few of each, so that times tie and messages cross.
+pub type Machine = a | b | c
+pub type Message = p | q | r | s
+type Messages = List<Message> where it.size <= 3
+type Second = Int where 0 <= it <= 3
+
+// Ways to write the minute that begins at 10:00 UTC.
+table Zone | minute: Str        | offset: Str {
+  utc      | "2027-01-06T10:00" | "Z"
+  unmarked | "2027-01-06 10:00" | ""
+  east     | "2027-01-06T15:30" | "+05:30"
+  west     | "2027-01-05T23:00" | "-1100"
+}
+
+table Fraction | written: Str  | nanos: Int {
+  whole        | ""            | 0
+  zeros        | ".000000"     | 0
+  half         | ",5"          | 500_000_000
+  micro        | ".000001"     | 1_000
+  too_fine     | ".9999999999" | 999_999_999
+}
+
+pub data Stamp { second: Second = 0, fraction: Fraction = :whole, zone: Zone = :utc }
+
+// What ends a line, and how many blank lines follow it.
+table Ending   | written: Str  | blanks: Int {
+  lf           | "\n"          | 0
+  crlf         | "\r\n"        | 0
+  empty_line   | "\n\n"        | 1
+  spaced_lines | " \n\t\r\n\n" | 2
+}
+
+// One line of one machine's log.
+pub data Step {
+  machine: Machine,
+  stamp: Stamp?,
+  receives: Messages,
+  sends: Messages,
+  is_send_first: Bool,
+  ending: Ending,
+}
+
+pub type Steps = List<Step> where it.size <= 12
+
+// The model's answer doesn't depend on the order of the logs, so the program's mustn't either.
+table LogOrder | written: Str {
+  abc          | "a b c"
+  acb          | "a c b"
+  bac          | "b a c"
+  bca          | "b c a"
+  cab          | "c a b"
+  cba          | "c b a"
+}
+
+pub data Options { order: LogOrder, choice: u8? }
+
+pub fn Options.chosen(self, steps: [Step]) -> Size? {
+  if steps.is_empty() { none } else { Int(try @choice) % steps.size }
+}
+
+pub fn Options.arguments(self, steps: [Step]) -> Text {
+  chosen = @chosen(steps) else return @order.written
+  "{@order.written} --line {label(steps, chosen)}"
+}
+
+pub fn Stamp.nanos(self) -> Int { @second * 1_000_000_000 + @fraction.nanos }
+
+pub fn label(steps: [Step], at: Size) -> Text {
+  above = steps[..at].filter(step => step.machine == steps[at].machine)
+  "{steps[at].machine.name}:{1 + above.sum(step => 1 + step.ending.blanks)}"
+}
+
+// What follows the time. A line with no time is indented, as in a stack trace.
+pub fn Step.words(self) -> Text {
+  receipts = @receives.map(message => " recv={message.name}").join("")
+  sends = @sends.map(message => " send={message.name}").join("")
+  start = if @stamp is none { "  more" } else { "work" }
+  if @is_send_first { "{start}{sends}{receipts}" } else { "{start}{receipts}{sends}" }
+}
+
+fn Stamp.written(self) -> Text {
+  "{@zone.minute}:0{@second}{@fraction.written}{@zone.offset} "
+}
+
+pub fn log_of(steps: [Step], machine: Machine) -> Text {
+  own = steps.filter(step => step.machine == machine)
+  own.map(step => "{step.stamp?.written() else ""}{step.words()}{step.ending.written}").join("")
+}

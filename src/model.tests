@@ -44,14 +44,6 @@ fn has_loop(steps: [Step]) -> Bool {
   false
 }
 
-fn is_sent_elsewhere(steps: [Step], message: Message, machine: Machine) -> Bool {
-  steps.any(step => step.machine != machine and step.sends.has(message))
-}
-
-fn has_two_senders(steps: [Step]) -> Bool {
-  steps.any(step => step.sends.any(message => is_sent_elsewhere(steps, message, step.machine)))
-}
-
 // The steps that begin a log, but have no time.
 fn untimed_openings(steps: [Step]) -> List<Int> {
   openings = Machine.all.filter_map(machine => steps.find_where(step => step.machine == machine))
@@ -83,26 +75,18 @@ fn seconds_text(nanos: Int, decimals: Int) -> Text {
   "{nanos / nanos_per_second}{if decimals > 0 { "." } else { "" }}{digits}"
 }
 
-fn expect_timeline(steps: [Step], chosen: Size?, output: Str) {
+// What the timeline should say about one step.
+data Row { relation: Text, time: Int, stamp: Text, nudge: Text, label: Text }
+
+fn rows_of(steps: [Step], chosen: Size?) -> List<Row> {
   leads = chains(steps)
-  times =
-    List.filled_by(steps.size, at => logged(steps, at) else panic("each log opens with a time"))
+  times = List.filled_by(steps.size, at => logged(steps, at) else panic("a log opens with a time"))
   decimals = decimals_for(times)
-  rows = output.cut_text("\n#").0
-  listed = named_in(steps, rows)
-  expect listed.sorted() == List<Size>.filled_by(steps.size, at => at)
-
-  var latest = 0
-  for place, at in listed {
-    expect not listed[place..].any(below => leads[below][at])
-
+  List.filled_by(steps.size, at => {
     var time = times[at]
     for cause in 0..steps.size {
       if leads[cause][at] { time = max(time, times[cause]) }
     }
-
-    expect time >= latest
-    latest = time
 
     var relation = ""
     if chosen is some(line) {
@@ -112,12 +96,97 @@ fn expect_timeline(steps: [Step], chosen: Size?, output: Str) {
       if leads[line][at] { relation = "after" }
     }
 
-    gutter = if place == 0 { "" } else if leads[listed[place - 1]][at] { "|" } else { "~" }
-    nudge = if time == times[at] { "" } else { "+{seconds_text(time - times[at], decimals)}s" }
     stamp = "2027-01-06T10:00:0{seconds_text(time, decimals)}Z"
-    expected = "{relation} {gutter} {stamp} {nudge} {label(steps, at)} {steps[at].words()}"
-    expect rows.lines()[place].words().list() == expected.words().list()
+    nudge = if time == times[at] { "" } else { "+{seconds_text(time - times[at], decimals)}s" }
+    Row { relation, time, stamp, nudge, label: label(steps, at) }
+  })
+}
+
+fn lines_text(count: Int) -> Text {
+  if count == 1 { "1 line" } else { "{count} lines" }
+}
+
+fn summary(rows: [Row], chosen: Size?) -> Text {
+  nudged = rows.count(row => row.nudge != "")
+  totals = "# {lines_text(rows.size)} from 3 logs. {nudged} nudged forward.\n"
+    + "# | must follow the row above.  ~ has no chain to the row above, and may have come first.\n"
+
+  line = chosen else return totals
+  before = lines_text(rows.count(row => row.relation == "before"))
+  after = lines_text(rows.count(row => row.relation == "after"))
+  independent = lines_text(rows.count(row => row.relation == "independent"))
+  "{totals}# before: {before} could have influenced {rows[line].label}.\n"
+    + "# after: {after} could have been influenced by it.\n"
+    + "# independent: {independent} had no chain to or from it.\n"
+}
+
+// Lines that tie may be listed either way, so this checks the order that was printed, and then
+// expects the exact text for that order.
+fn expect_timeline(steps: [Step], chosen: Size?, output: Str) {
+  leads = chains(steps)
+  rows = rows_of(steps, chosen)
+  listed = named_in(steps, output.cut_text("\n#").0)
+  expect listed.sorted() == List<Size>.filled_by(steps.size, at => at)
+  expect listed.map(at => rows[at].time).is_sorted()
+
+  nudge_width = rows.map(row => row.nudge.size).max() else 0
+  label_width = rows.map(row => row.label.size).max() else 0
+  var expected = ""
+  for place, at in listed {
+    expect not listed[place..].any(below => leads[below][at])
+
+    row = rows[at]
+    gutter = if place == 0 { " " } else if leads[listed[place - 1]][at] { "|" } else { "~" }
+    if chosen is not none { expected.add(row.relation.pad_end(12)) }
+    expected.add("{gutter} {row.stamp}")
+    if nudge_width > 0 { expected.add(" {row.nudge.pad_start(nudge_width)}") }
+    expected.add("  {row.label.pad_end(label_width)}  {steps[at].words()}\n")
   }
+
+  expect output == "{expected}\n{summary(rows, chosen)}"
+}
+
+// There's one for each word that receives what nobody sent, or repeats an earlier line's send.
+fn warnings(steps: [Step]) -> List<Text> {
+  var found = List<Text>()
+  for at, step in steps {
+    start = "cause: warning: {label(steps, at)}"
+    for message in step.receives {
+      if first_send(steps, message) is none {
+        found.push("{start} receives {message.name}, which no log sends")
+      }
+    }
+
+    for message in step.sends {
+      if first_send(steps[..at], message) is some(first) {
+        found.push(
+          "{start} sends {message.name} again, "
+            + "so its receipts are only known to follow {label(steps, first)}"
+        )
+      }
+    }
+  }
+
+  found
+}
+
+// Any one of these may be given as the reason for refusing the logs.
+fn refusals(steps: [Step]) -> List<Text> {
+  rule = "a log has to begin with a timestamp, such as 2027-01-06T10:00:00.250Z"
+  var found = untimed_openings(steps).map(at => "cause: {label(steps, at)}: {rule}\n")
+  for first, one in steps {
+    for second, other in steps {
+      for message in one.sends {
+        if one.machine == other.machine or not other.sends.has(message) { continue }
+        found.push(
+          "cause: {label(steps, first)} and {label(steps, second)} both send "
+            + "{message.name}, but only one machine may send each identifier\n"
+        )
+      }
+    }
+  }
+
+  found
 }
 
 fn expect_model(steps: [Step], options: Options) {
@@ -125,25 +194,32 @@ fn expect_model(steps: [Step], options: Options) {
     for machine in Machine.all { write_file(machine.name, log_of(steps, machine)) }
 
     ran = run_command(options.arguments(steps))
-    if not untimed_openings(steps).is_empty() or has_two_senders(steps) {
+    reasons = refusals(steps)
+    if not reasons.is_empty() {
       expect ran.exit_code == 2 and ran.stdout == ""
+      expect reasons.has(ran.stderr)
     } else if has_loop(steps) {
       expect ran.exit_code == 1 and ran.stdout == ""
       expect_loop(steps, ran.stderr)
     } else {
       expect ran.exit_code == 0
       expect_timeline(steps, options.chosen(steps), ran.stdout)
+      expect ran.stderr.lines().map(line => "{line}").sorted() == warnings(steps).sorted()
     }
   })
 }
 
-// Most long inputs would be refused. Each of the next three functions takes away one reason for
+// Most long inputs would be refused. Each of the `with_` functions takes away one reason for
 // that, so that the tests reach what lies behind it.
 
 fn with_opening_times(steps: [Step]) -> List<Step> {
   var timed = copy steps
   for at in untimed_openings(steps) { timed[at].stamp = Stamp {} }
   timed
+}
+
+fn is_sent_elsewhere(steps: [Step], message: Message, machine: Machine) -> Bool {
+  steps.any(step => step.machine != machine and step.sends.has(message))
 }
 
 // Drops each send that clashes with an earlier one.

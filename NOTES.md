@@ -29,5 +29,7 @@
   isn't a valid time. So is a log whose name is given twice.
 - Identifiers are compared byte for byte. A bare `send=` or `recv=` names no message.
 - A contradiction is reported as one loop, even if there are more, and it may not be the shortest.
-  No warnings are printed with it.
+  No warnings are printed with it. A step that's a message names each identifier that forces it,
+  once, and none that the line only sends again.
+- A warning is about one word, so a line that repeats the word gets the warning again.
 - Control characters other than tabs, and bytes that aren't UTF-8, are shown as U+FFFD in a log's text.

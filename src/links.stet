@@ -1,5 +1,5 @@
 // Works out each line's direct causes: the line above it, and the sends that it receives.
-import ./logs { Line, MessageId }
+import ./logs { Line, MessageId, is_grouped }
 
 // Something that the logs leave open, which the reader should know about. The numbers index lines.
 pub type Doubt =
@@ -173,4 +173,42 @@ fn find_doubts(lines: [Line], senders: Map<MessageId, Size>) -> List<Doubt> {
   }
 
   doubts
+}
+
+// The messages that put `send` before `receipt`, each once. One that's only sent again there isn't
+// among them, since the receipt may have answered its first send.
+pub fn messages_between(lines: [Line], send: Size, receipt: Size) -> List<MessageId> {
+  require send < lines.size, receipt < lines.size
+  claim if is_grouped(lines) and has_one_sender_each(lines) {
+    every id: MessageId {
+      result.has(id) == (lines[receipt].received.has(id) and is_first_send(lines, send, id))
+    }
+  }
+
+  // Only the sender's own log is searched, so that a loop through every log reads each just once.
+  var wanted = Set.of(lines[receipt].received), top = send
+  while top > 0 and lines[top - 1].machine == lines[send].machine {
+    invariant 0 <= top <= send
+    invariant every id: MessageId {
+      wanted.has(id)
+        == (lines[receipt].received.has(id)
+          and every above in top..send { not lines[above].sent.has(id) })
+    }
+
+    top -= 1
+    for id in lines[top].sent { _ = wanted.swap_remove(id) }
+  }
+
+  spec new_here = wanted
+  var ids = List<MessageId>()
+  for at, id in lines[send].sent {
+    invariant every each: MessageId {
+      ids.has(each) == (new_here.has(each) and lines[send].sent[..at].has(each))
+        and wanted.has(each) == (new_here.has(each) and not ids.has(each))
+    }
+
+    if wanted.swap_remove(id) { ids.push(id) }
+  }
+
+  ids
 }

@@ -95,6 +95,16 @@ test "a contradiction is reported as a loop, with no timeline" with scenarios {
   })
 }
 
+test "a loop's reason names each message once, and leaves out one that was only sent again"
+    with scenarios {
+  with_logs(() => {
+    write_file("a", "2027-01-06T10:00:00Z send=old\nrecv=y send=x send=old send=z send=x")
+    write_file("b", "2027-01-06T10:00:02Z recv=z recv=old recv=x send=y")
+    ran = run_command("a b")
+    expect ran.exit_code == 1 and ran.stderr.contains("\n      sends x and z to\n  b:1")
+  })
+}
+
 test "doubts are warnings, and the timeline is still printed" with scenarios {
   expected = """
     cause: warning: a:1 receives x, which no log sends

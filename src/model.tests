@@ -56,13 +56,40 @@ fn named_in(steps: [Step], text: Str) -> List<Size> {
   text.words().filter_map(word => labels.find(word))
 }
 
+// A repeated send isn't evidence, since the receipt may have answered the first one.
+fn reason(steps: [Step], first: Size, second: Size) -> Text {
+  if steps[first].machine == steps[second].machine and first < second {
+    return "is earlier in the same log than"
+  }
+
+  var names = List<Text>()
+  for message in steps[first].sends {
+    if steps[second].receives.has(message) and first_send(steps, message) == first {
+      names.push_unique(message.name)
+    }
+  }
+
+  "sends {names.join(" and ")} to"
+}
+
 fn expect_loop(steps: [Step], report: Str) {
   named = named_in(steps, report)
   expect named.size >= 2 and named.first() == named.last()
-  for at in 1..named.size { expect is_forced(steps, named[at - 1], named[at]) }
   for machine in Machine.all {
     expect named[1..].count(at => steps[at].machine == machine) <= 2
   }
+
+  var expected = "cause: the logs contradict each other, "
+    + "since this line would have to come before itself:\n"
+
+  for at in 1..named.size {
+    (first, second) = (named[at - 1], named[at])
+    expect is_forced(steps, first, second)
+    expected.add("  {label(steps, first)}  {steps[first].words()}\n")
+    expected.add("      {reason(steps, first, second)}\n")
+  }
+
+  expect report == "{expected}  {label(steps, named[0])}  (the line that this loop began with)\n"
 }
 
 // The fewest decimals that show all of these times.

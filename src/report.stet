@@ -99,8 +99,7 @@ fn reason(all: Logs, line: Size, next: Size) -> Text {
     return "is earlier in the same log than"
   }
 
-  received = Set.of(all.lines[next].received)
-  ids = all.lines[line].sent.filter(id => received.has(id))
+  ids = links.messages_between(all.lines, line, next)
   "sends {ids.map(id => printable(id)).join(" and ")} to"
 }
 

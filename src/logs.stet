@@ -57,6 +57,19 @@ spec fn has_first_rows(lines: [Line], rows: [List<u8>], count: Int) -> Bool {
     }
 }
 
+// `ids` has whatever follows the prefix in a word of the text, and nothing else.
+spec fn are_ids_in(text: [u8], prefix: Str, ids: [MessageId]) -> Bool {
+  every id: MessageId {
+    ids.has(id)
+      == (not id.is_empty() and any word in text.word_list() { word.strip_prefix(prefix) == id })
+  }
+}
+
+pub spec fn has_its_messages(line: Line, prefixes: Prefixes) -> Bool {
+  are_ids_in(line.text, prefixes.send, line.sent)
+    and are_ids_in(line.text, prefixes.receive, line.received)
+}
+
 // Adds the log of one more machine.
 pub fn Logs.add(edit self, name: Str, contents: [u8], prefixes: Prefixes = Prefixes {}) {
   claim if succeeds {
@@ -65,6 +78,10 @@ pub fn Logs.add(edit self, name: Str, contents: [u8], prefixes: Prefixes = Prefi
 
   claim if succeeds {
     are_lines_of(contents, old @names.size, @lines[old @lines.size..])
+  }
+
+  claim if succeeds {
+    every line in @lines[old @lines.size..] { has_its_messages(line, prefixes) }
   }
 
   lines = read_lines(@names.size, contents, prefixes)
@@ -107,6 +124,9 @@ fn without_byte_order_mark(contents: [u8]) -> [u8] {
 
 fn read_lines(machine: Size, contents: [u8], prefixes: Prefixes) -> List<Line> {
   claim if succeeds { are_lines_of(contents, machine, result) }
+  claim if succeeds {
+    every line in result { has_its_messages(line, prefixes) }
+  }
 
   spec rows = without_byte_order_mark(contents).parts('\n')
 
@@ -114,7 +134,7 @@ fn read_lines(machine: Size, contents: [u8], prefixes: Prefixes) -> List<Line> {
   for raw in without_byte_order_mark(contents).split('\n') {
     invariant 0 <= number <= rows.size and _rest.remaining() == rows[number..]
     invariant has_first_rows(lines, rows, number)
-    invariant every line in lines { line.machine == machine }
+    invariant every line in lines { line.machine == machine and has_its_messages(line, prefixes) }
 
     number += 1
     if raw.trim().is_empty() { continue }
@@ -137,6 +157,8 @@ fn read_lines(machine: Size, contents: [u8], prefixes: Prefixes) -> List<Line> {
 
 // What follows the prefix in each word that starts with it. A bare prefix names no message.
 fn ids_after(prefix: Str, text: [u8]) -> List<MessageId> {
+  claim are_ids_in(text, prefix, result)
+
   var ids = List<MessageId>()
   for word in text.words() {
     if word.strip_prefix(prefix) is some(id) and not id.is_empty() { ids.push(id) }

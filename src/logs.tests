@@ -22,6 +22,13 @@ test "identifiers that aren't UTF-8 stay different" {
   expect lines[0].sent[0] != lines[0].sent[1]
 }
 
+test "an identifier keeps its case and its whole length" {
+  long = "7".repeat(300)
+  [line] =
+    lines_of("1970-01-01T00:00:01Z send=m send=M send={long}a send={long}b") else panic("one line")
+  expect texts(line.sent) == ["m", "M", "{long}a", "{long}b"]
+}
+
 test "blank lines are counted but not kept, and a line with no time takes the one above" {
   lines = lines_of("\u{feff}1970-01-01T00:00:01Z\r\n \r\n  at main.py:3\r\n\n")
   expect lines.map(line => line.number) == [1, 3]

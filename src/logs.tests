@@ -36,6 +36,11 @@ test "blank lines are counted but not kept, and a line with no time takes the on
   expect lines[1].logged == 1_000_000_000
 }
 
+test "a time that's indented is only quoted, and isn't the line's own" {
+  lines = lines_of("1970-01-01T00:00:01Z last run:\n  1970-01-01T00:00:09Z")
+  expect lines[1].logged == 1_000_000_000
+}
+
 test "a bad line is refused by its number" {
   expect lines_of("\nJan 6 10:00:00 up") fails BadLine { number: 2, fault: :no_first_time }
   expect lines_of("2027-01-06T10:00:00Z\n2027-01-06T25:00:00Z") fails BadLine {

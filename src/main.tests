@@ -70,8 +70,8 @@ test "--send and --recv choose other words for messages" with scenarios {
     expect ran.stdout.contains("| 2027-01-06T10:00:05Z +5s  b:1") and ran.stderr == ""
 
     // Each of these would match no word, or make one word both a send and a receipt.
-    expect run_command(each("a --send=", "a --recv 'got '", "a --send id --recv id=")).exit_code
-      == 2
+    options = each("--send=", "--recv 'got '", "--send id --recv id=", "--send id= --recv id")
+    expect run_command("a {options}").exit_code == 2
   })
 }
 
@@ -126,6 +126,33 @@ test "a log can't redraw the terminal" with scenarios {
   })
 }
 
+test "nor can its name, or what a warning or a loop quotes from it" with scenarios {
+  with_logs(() => {
+    write_file("a\u{1b}", "2027-01-06T10:00:00Z recv=x\u{1b}")
+    ran = run_command("a\u{1b}")
+    expect ran.stdout.starts_with("  2027-01-06T10:00:00Z  a\u{fffd}:1  recv=x\u{fffd}\n")
+    expect ran.stderr == "cause: warning: a\u{fffd}:1 receives x\u{fffd}, which no log sends\n"
+
+    write_file("b", "2027-01-06T10:00:00Z recv=x\u{1b} send=x\u{1b}")
+    expect run_command("b").stderr
+      .contains("b:1  recv=x\u{fffd} send=x\u{fffd}\n      sends x\u{fffd} to\n")
+  })
+}
+
+test "columns line up, whatever the widths of the nudges and the names" with scenarios {
+  expected = """
+      2027-01-06T10:02:00Z        東京:1  send=m
+    | 2027-01-06T10:02:00Z +120s  db:1    recv=m
+    | 2027-01-06T10:02:00Z   +1s  db:2
+    """
+
+  with_logs(() => {
+    write_file("東京", "2027-01-06T10:02:00Z send=m")
+    write_file("db", "2027-01-06T10:00:00Z recv=m\n2027-01-06T10:01:59Z")
+    expect run_command("東京 db").stdout.cut_text("\n\n").0 == expected
+  })
+}
+
 test "an empty log makes an empty timeline" with scenarios {
   with_logs(() => {
     write_file("a", "")
@@ -139,7 +166,7 @@ test "input that can't be used is refused" with scenarios {
     write_file("notes", "\nhello")
     expect run_command("").exit_code == 2
     expect run_command("web missing") == refused("missing: no such file or folder")
-    expect run_command("web web") == refused("web is given twice")
+    expect run_command(each("web web", "web db web")) == refused("web is given twice")
     expect run_command("web copy")
       == refused("web:1 and copy:1 both send q, but only one machine may send each identifier")
 

@@ -56,6 +56,11 @@ pub table Precision | digits: Int | unit: Int {
 // The coarsest precision that shows all of these times exactly.
 pub fn Precision.needed_for(times: [Time]) -> Precision {
   claim every instant in times { instant % result.unit == 0 }
+  claim every coarser: Precision {
+    if coarser.digits < result.digits {
+      any instant in times { instant % coarser.unit != 0 }
+    }
+  }
 
   for precision in Precision.all {
     if times.all(instant => instant % precision.unit == 0) { return precision }

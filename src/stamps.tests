@@ -11,7 +11,8 @@ test "each way of writing a time gives the same instant" {
     "1970-01-01T00:00:01.2500000009Z",
   )
 
-  expect read("{stamp} \tGET /a-b ") == Stamped { time: 1_250_000_000, rest: "GET /a-b".bytes }
+  gap = each(" \t", "\t")
+  expect read("{stamp}{gap}GET /a-b ") == Stamped { time: 1_250_000_000, rest: "GET /a-b".bytes }
   expect read(stamp) == Stamped { time: 1_250_000_000, rest: [] }
 }
 

@@ -43,6 +43,8 @@ pub proof fn marks_hold_in_any_history(merged: Story, real: History, chosen: Siz
   claim if merged.relations_to(chosen)[line] is :after { real.moments[chosen] < real.moments[line] }
 
   chained_came_first(lines, real.moments, line, chosen)
+
+  // `after` is the same, with the two lines swapped.
   chained_came_first(lines, real.moments, chosen, line)
 }
 

@@ -141,21 +141,13 @@ fn find_doubts(lines: [Line], senders: Map<MessageId, Size>) -> List<Doubt> {
 
   var doubts = List<Doubt>()
   for index, line in lines {
-    invariant every doubt in doubts { is_doubtful(lines, doubt) }
-    invariant has_doubts_above(lines, doubts, index)
-
-    for at, id in line.received {
+    for id in line.received {
       invariant every doubt in doubts { is_doubtful(lines, doubt) }
-      invariant has_doubts_above(lines, doubts, index)
-      invariant every done in line.received[..at] {
-        senders.has(done) or doubts.has(:never_sent(done, index))
-      }
 
       if not senders.has(id) { doubts.push(:never_sent(id, index)) }
     }
 
     for at, id in line.sent {
-      invariant every doubt in doubts { is_doubtful(lines, doubt) }
       invariant has_doubts_above(lines, doubts, index)
       invariant every done in line.received {
         senders.has(done) or doubts.has(:never_sent(done, index))
@@ -188,7 +180,6 @@ pub fn messages_between(lines: [Line], send: Size, receipt: Size) -> List<Messag
   // Only the sender's own log is searched, so that a loop through every log reads each just once.
   var wanted = Set.of(lines[receipt].received), top = send
   while top > 0 and lines[top - 1].machine == lines[send].machine {
-    invariant 0 <= top <= send
     invariant every id: MessageId {
       wanted.has(id)
         == (lines[receipt].received.has(id)

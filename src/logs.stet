@@ -134,7 +134,6 @@ fn read_lines(machine: Size, contents: [u8], prefixes: Prefixes) -> List<Line> {
   for raw in without_byte_order_mark(contents).split('\n') {
     invariant 0 <= number <= rows.size and _rest.remaining() == rows[number..]
     invariant has_first_rows(lines, rows, number)
-    invariant every line in lines { line.machine == machine and has_its_messages(line, prefixes) }
 
     number += 1
     if raw.trim().is_empty() { continue }

@@ -51,8 +51,6 @@ pub fn causal_order(causes: [List<Size>]) -> Order {
 
     if search.progress[start] is :unseen { search.enter(start) }
     while not search.path.is_empty() {
-      invariant search.is_sound(causes)
-      invariant every line in 0..=start { search.progress[line] is not :unseen }
       decreases (search.unseen_count(), search.path.size, search.causes_left(causes))
 
       search.step(causes)

@@ -120,6 +120,7 @@ pub fn Story.relations_to(self, chosen: Size) -> List<Relation> {
       and (relation is :after) == is_chained(lines, chosen, line)
   }
 
+  // In both directions, the direct causes reach just what the logs' own evidence does.
   prove every line in 0..lines.size {
     precedes(@causes, line, chosen) == is_chained(lines, line, chosen)
       and precedes(@causes, chosen, line) == is_chained(lines, chosen, line)

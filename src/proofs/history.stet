@@ -27,6 +27,7 @@ proof fn chain_came_first(lines: [Line], moments: [Int], steps: [Int], from: Int
   claim 0 <= from < moments.size and 0 <= to < moments.size and moments[from] < moments[to]
   decreases steps.size
 
+  // This is the step that needs each message to have one sender.
   evidence_came_first(lines, moments, from, steps[1])
   if steps.size > 2 { chain_came_first(lines, moments, steps[1..], steps[1], to) }
 }

@@ -19,6 +19,7 @@ proof fn causes_match_evidence(lines: [Line], causes: [List<Size>], from: Int, t
   require is_grouped(lines), are_causes(lines, causes)
   claim precedes(causes, from, to) == is_chained(lines, from, to)
 
+  // Each direct cause is evidence, so the same chain serves.
   prove every chain: Chain {
     if influence.leads(causes, chain.lines, from, to) { is_chained(lines, from, to) }
   } by {
@@ -56,6 +57,8 @@ proof fn extend_by_evidence(lines: [Line], causes: [List<Size>], from: Int, last
     influence.extend_on(causes, from, last, to)
   } else {
     extend_by_evidence(lines, causes, from, last, to - 1)
+
+    // The line above `to` has been reached, and is a direct cause of it.
     influence.extend_on(causes, from, to - 1, to)
   }
 }

@@ -19,6 +19,8 @@
    otherwise.
 6. Logs that contradict each other get no timeline. They get a loop of real lines, each of which
    has to come before the next. Logs with no such loop are never called contradictory.
+7. Logs in which two machines send the same identifier are refused. So the order of the arguments
+   never decides which lines are said to be ordered.
 
 ## Other rules
 - Lines with the same time and no chain between them are listed in an order that depends only on the

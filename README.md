@@ -82,6 +82,11 @@ The logs are held in memory. A million short lines take about 1.3 seconds and 40
 
 ## What's proved, and what's tested
 
+These are proved of each log that's accepted:
+- Every line that isn't blank is kept once, in order, with its own line number.
+- A line's sends and receipts are just those that the words of its text name.
+- If `--line` finds a line, it's in the log and at the number that were named.
+
 These are proved of the merge, for any lines once they've been read:
 - A receipt is placed after the first send of its message, and its time is no earlier.
 - Each machine's lines keep their order, and their times never go back.
@@ -89,12 +94,29 @@ These are proved of the merge, for any lines once they've been read:
 - No time moves back, and none could be earlier without breaking the rules above.
 - A line is marked `before`, `after` or `|` if a chain of messages and log order shows it, and never
   otherwise.
+- The merge refuses an identifier if two machines send it, and never otherwise.
 - Logs that contradict each other get no timeline. Each step of a reported loop is a message or the
-  order of one log, so logs with no such loop are never called contradictory.
+  order of one log, and the loop has at most two lines of each machine.
+- The warnings are for every receipt with no send, every later line that sends a message again, and
+  nothing else.
+- The merge finishes, and neither it nor the marking crashes, unless memory runs out.
 
-These are only tested, by examples and by comparing the whole command with a slow model:
-- Reading the times and identifiers from the logs, and printing the results.
-- That a loop has at most two lines of each machine, and that two senders are always refused.
-- That the merge finishes without crashing, which is also tried on a million lines.
+Those rules take a receipt to follow the first send. src/history.stet proves that this does no harm,
+whichever send each receipt really answered and whatever the clocks said:
+- The marks `before`, `after` and `|` are true of what really happened.
+- The order of the rows is one that could have happened.
+- Logs of something that really happened are never called contradictory.
 
-The options and the warnings are tested by examples alone.
+The proofs begin after a line's time is split from its text, and stop before anything is printed.
+They take Stet's library to work as its authors say. These are only tested, by examples and by
+comparing the whole command's output with a slow model:
+- Splitting off and reading the times, and refusing a log that doesn't open with one.
+- Printing each row with its own time, nudge and marks, and the counts under the timeline.
+- The words of the warnings and refusals, the reason for each step of a loop, and the exit codes.
+
+The model draws up to 12 lines in three logs, given in any order, with or without `--line`. They
+have fractions, offsets, blank lines, lines with no time, and up to three sends and three receipts
+on a line.
+
+Examples alone test `--send` and `--recv`, bad options, damaged times, control characters and lost
+output. A script runs a million lines through the built program.

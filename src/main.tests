@@ -62,6 +62,38 @@ test "--line marks how each line is related to the chosen one" with scenarios {
   })
 }
 
+test "a retry isn't called independent of a receipt that may have answered it" with scenarios {
+  payer = """
+    2027-01-06T10:00:00Z send=pay attempt 1
+    2027-01-06T10:00:01Z timed out, switched account
+    2027-01-06T10:00:02Z send=pay attempt 2
+    2027-01-06T10:00:04Z idle
+    """
+
+  expected = """
+    before        2027-01-06T10:00:00Z  a:1  send=pay attempt 1
+    uncertain   | 2027-01-06T10:00:01Z  a:2  timed out, switched account
+    uncertain   | 2027-01-06T10:00:02Z  a:3  send=pay attempt 2
+    chosen      ~ 2027-01-06T10:00:03Z  b:1  recv=pay charged
+    independent ~ 2027-01-06T10:00:04Z  a:4  idle
+
+    # 5 lines from 2 logs. 0 nudged forward.
+    # | must follow the row above.  ~ has no chain to the row above, and may have come first.
+    # before: 1 line could have influenced b:1.
+    # after: 0 lines could have been influenced by it.
+    # uncertain: 2 lines may have had a chain to or from it, by a message that was sent again.
+    # independent: 1 line had no chain to or from it.
+
+    """
+
+  with_logs(() => {
+    write_file("a", payer)
+    write_file("b", "2027-01-06T10:00:03Z recv=pay charged")
+    expect run_command("a b --line b:1").stdout == expected
+    expect run_command("a b --line a:2").stdout.contains("uncertain   ~ 2027-01-06T10:00:03Z  b:1")
+  })
+}
+
 test "--send and --recv choose other words for messages" with scenarios {
   with_logs(() => {
     write_file("a", "2027-01-06T10:00:05Z tx:7")

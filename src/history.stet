@@ -1,7 +1,8 @@
-// States the harm that must never happen: saying that one line came before another when it may not
-// have. It's worded from what could really have happened, and not from the rule about first sends.
+// States the harms that must never happen: saying that one line came before another when it may not
+// have, or that it had no influence on another when it may have had. They're worded from what could
+// really have happened, and not from the rule about first sends.
 import ./influence { Chain }
-import ./links { has_one_sender_each }
+import ./links { has_one_sender_each, is_line_above }
 import ./logs { Line, Logs }
 import ./loops { is_contradiction, is_evidence }
 import ./order { Loop }
@@ -59,6 +60,41 @@ pub proof fn gutter_holds_in_any_history(merged: Story, real: History, place: Si
   }
 
   chained_came_first(merged.logs.lines, real.moments, listed[place - 1], listed[place])
+}
+
+// Something could have passed from one line to the other: down a log, or from any send of a message
+// to a receipt that really came after it.
+spec fn is_real_step(lines: [Line], moments: [Int], first: Int, second: Int) -> Bool {
+  0 <= first < min(lines.size, moments.size)
+    and 0 <= second < min(lines.size, moments.size)
+    and moments[first] < moments[second]
+    and (is_line_above(lines, first, second)
+      or any id in lines[first].sent { lines[second].received.has(id) })
+}
+
+pub spec fn is_real_path(lines: [Line], moments: [Int], steps: [Int], from: Int, to: Int) -> Bool {
+  steps.size >= 2
+    and steps[0] == from
+    and steps[steps.size - 1] == to
+    and every at in 1..steps.size { is_real_step(lines, moments, steps[at - 1], steps[at]) }
+}
+
+// Nothing could have passed either way between the chosen line and one that's `independent`.
+pub proof fn independent_holds_in_any_history(
+  merged: Story,
+  real: History,
+  path: Chain,
+  chosen: Size,
+  line: Size,
+) {
+  spec lines = merged.logs.lines
+
+  require is_possible(lines, real.moments), chosen < lines.size, line < lines.size
+
+  claim if merged.relations_to(chosen)[line] is :independent {
+    not is_real_path(lines, real.moments, path.lines, line, chosen)
+      and not is_real_path(lines, real.moments, path.lines, chosen, line)
+  }
 }
 
 // The order of the rows is one that could have happened.

@@ -5,8 +5,8 @@
   RFC 3339 time at the start of a line, and the words `send=ID` and `recv=ID` in its text.
 - **Which send does a receipt answer, if its identifier was sent more than once?** If one machine
   sent it each time, as in a retry, only the first send surely came before the receipt. So we link
-  to that one, and warn. The receipt may then be listed above a later send, and be called independent
-  of it. If two machines sent it, neither surely came first, so we refuse the logs.
+  to that one, and warn. The receipt may then be listed above a later send, and `--line` calls the
+  pair `uncertain`. If two machines sent it, neither surely came first, so we refuse the logs.
 - **Must a receipt's time be later than its send's, or may it be the same?** We allow the same time,
   since any gap would be invented. The receipt is still listed below the send.
 
@@ -21,8 +21,13 @@
    has to come before the next. Logs with no such loop are never called contradictory.
 7. Logs in which two machines send the same identifier are refused. So the order of the arguments
    never decides which lines are said to be ordered.
+8. A line is never called independent of one that it may have influenced, whichever send each
+   receipt really answered.
 
 ## Other rules
+- A line with no known chain to or from the chosen one is `uncertain` if there'd be one with every
+  send counted. A chain to the chosen line can't pass through what's `after` it, nor one from it
+  through what's `before` it. The count of `uncertain` lines is left out when there are none.
 - Lines with the same time and no chain between them are listed in an order that depends only on the
   logs and the order of the arguments.
 - All times are shown with 0, 3, 6 or 9 decimals, whichever is the fewest that loses nothing. Digits

@@ -45,6 +45,10 @@ The database's clock is slow, so two of its lines were nudged, by the amounts sh
 
 Name the log just as you gave it. To see one group alone, pipe the output to `grep ^before`.
 
+If a message was sent again, as in a retry, the logs don't say which send a receipt answered. A line
+that has a chain only by way of a later send is marked `uncertain`. Don't rule it out as a cause or
+an effect. The mark is cautious, and may also fall on a line that couldn't have been either.
+
 ## When the logs contradict each other
 
     $ cause web.log api-shuffled.log db.log
@@ -94,6 +98,7 @@ These are proved of the merge, for any lines once they've been read:
 - No time moves back, and none could be earlier without breaking the rules above.
 - A line is marked `before`, `after` or `|` if a chain of messages and log order shows it, and never
   otherwise.
+- No line is marked `uncertain` unless a message was sent again.
 - The merge refuses an identifier if two machines send it, and never otherwise.
 - Logs that contradict each other get no timeline. Each step of a reported loop is a message or the
   order of one log, and the loop has at most two lines of each machine.
@@ -104,6 +109,7 @@ These are proved of the merge, for any lines once they've been read:
 Those rules take a receipt to follow the first send. src/history.stet proves that this does no harm,
 whichever send each receipt really answered and whatever the clocks said:
 - The marks `before`, `after` and `|` are true of what really happened.
+- No logged messages carried anything between the chosen line and one that's marked `independent`.
 - The order of the rows is one that could have happened.
 - Logs of something that really happened are never called contradictory.
 
@@ -111,6 +117,7 @@ The proofs begin after a line's time is split from its text, and stop before any
 They take Stet's library to work as its authors say. These are only tested, by examples and by
 comparing the whole command's output with a slow model:
 - Splitting off and reading the times, and refusing a log that doesn't open with one.
+- Just which lines a retry makes `uncertain`, beyond those that have to be.
 - Printing each row with its own time, nudge and marks, and the counts under the timeline.
 - The words of the warnings and refusals, the reason for each step of a loop, and the exit codes.
 

@@ -95,6 +95,9 @@ pub proof fn independent_holds_in_any_history(
     not is_real_path(lines, real.moments, path.lines, line, chosen)
       and not is_real_path(lines, real.moments, path.lines, chosen, line)
   }
+
+  real_path_is_open(lines, real.moments, path.lines, line, chosen)
+  real_path_is_open(lines, real.moments, path.lines, chosen, line)
 }
 
 // The order of the rows is one that could have happened.

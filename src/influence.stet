@@ -3,7 +3,8 @@ import ./order { Order, is_causal, is_direct }
 
 part proofs/influence
 
-pub type Relation = before | chosen | after | independent
+// A line is `uncertain` if no chain is known, but a message that was sent again may have made one.
+pub type Relation = before | chosen | after | uncertain | independent
 
 pub spec data Chain { lines: List<Int> }
 
@@ -33,7 +34,7 @@ pub fn follows_previous(causes: [List<Size>], causal: Order, place: Size) -> Boo
   causes[line].has(previous)
 }
 
-// How each line is related to the chosen one.
+// How each line is related to the chosen one, by the direct causes alone.
 pub fn relations(causes: [List<Size>], causal: Order, chosen: Size) -> List<Relation> {
   require chosen < causes.size
   proved require is_causal(causes, causal)
@@ -42,6 +43,7 @@ pub fn relations(causes: [List<Size>], causal: Order, chosen: Size) -> List<Rela
     (relation is :chosen) == (line == chosen)
       and (relation is :before) == precedes(causes, line, chosen)
       and (relation is :after) == precedes(causes, chosen, line)
+      and relation is not :uncertain
   }
 
   is_before = past_of(causes, causal, chosen)

@@ -21,10 +21,9 @@ fn is_forced(steps: [Step], first: Size, second: Size) -> Bool {
   steps[second].receives.any(message => first_send(steps, message) == first)
 }
 
-// Whether a chain leads from each step to each other one.
-fn chains(steps: [Step]) -> List<List<Bool>> {
-  count = steps.size
-  var leads = List.filled_by(count, from => List.filled_by(count, to => is_forced(steps, from, to)))
+// Whether a chain of direct links leads from each step to each other one.
+fn closure(count: Size, is_direct: fn(Size, Size) -> Bool) -> List<List<Bool>> {
+  var leads = List.filled_by(count, from => List.filled_by(count, to => is_direct(from, to)))
   for middle in 0..count {
     for from in 0..count {
       for to in 0..count {
@@ -34,6 +33,25 @@ fn chains(steps: [Step]) -> List<List<Bool>> {
   }
 
   leads
+}
+
+fn chains(steps: [Step]) -> List<List<Bool>> {
+  closure(steps.size, (from, to) => is_forced(steps, from, to))
+}
+
+fn may_be_linked(steps: [Step], first: Size, second: Size) -> Bool {
+  is_forced(steps, first, second)
+    or steps[second].receives.any(message => steps[first].sends.has(message))
+}
+
+// The steps that have a chain to or from the chosen one if any send counts, and not just the first.
+// A chain to it can't pass through what's known to follow it, nor one from it through its past.
+fn possibly_chained(steps: [Step], chosen: Size) -> List<Bool> {
+  leads = chains(steps)
+  into =
+    closure(steps.size, (from, to) => may_be_linked(steps, from, to) and not leads[chosen][from])
+  out = closure(steps.size, (from, to) => may_be_linked(steps, from, to) and not leads[to][chosen])
+  List.filled_by(steps.size, at => into[at][chosen] or out[chosen][at])
 }
 
 fn has_loop(steps: [Step]) -> Bool {
@@ -117,7 +135,7 @@ fn rows_of(steps: [Step], chosen: Size?) -> List<Row> {
 
     var relation = ""
     if chosen is some(line) {
-      relation = "independent"
+      relation = if possibly_chained(steps, line)[at] { "uncertain" } else { "independent" }
       if at == line { relation = "chosen" }
       if leads[at][line] { relation = "before" }
       if leads[line][at] { relation = "after" }
@@ -142,8 +160,13 @@ fn summary(rows: [Row], chosen: Size?) -> Text {
   before = lines_text(rows.count(row => row.relation == "before"))
   after = lines_text(rows.count(row => row.relation == "after"))
   independent = lines_text(rows.count(row => row.relation == "independent"))
+  unsure = rows.count(row => row.relation == "uncertain")
+  uncertain = "# uncertain: {lines_text(unsure)} may have had a chain to or from it, "
+    + "by a message that was sent again.\n"
+
   "{totals}# before: {before} could have influenced {rows[line].label}.\n"
     + "# after: {after} could have been influenced by it.\n"
+    + (if unsure > 0 { uncertain } else { "" })
     + "# independent: {independent} had no chain to or from it.\n"
 }
 

@@ -42,9 +42,15 @@ fn gutter(merged: Story, place: Size) -> Str {
 const relation_width = "independent ".size
 
 fn influence_summary(chosen: Str, relations: [Relation]) -> Text {
-  "# before: {tally(relations, :before)} could have influenced {chosen}.\n"
+  var text = "# before: {tally(relations, :before)} could have influenced {chosen}.\n"
     + "# after: {tally(relations, :after)} could have been influenced by it.\n"
-    + "# independent: {tally(relations, :independent)} had no chain to or from it.\n"
+
+  if relations.has(:uncertain) {
+    text.add("# uncertain: {tally(relations, :uncertain)} may have had a chain to or from it, ")
+    text.add("by a message that was sent again.\n")
+  }
+
+  "{text}# independent: {tally(relations, :independent)} had no chain to or from it.\n"
 }
 
 fn tally(relations: [Relation], wanted: Relation) -> Text {

@@ -4,6 +4,7 @@ import ./links { Doubt, are_causes_of, has_one_sender_each, is_message }
 import ./logs { Line, Logs, is_grouped }
 import ./loops { is_contradiction, is_evidence }
 import ./order { Loop, is_causal, lists_each_once }
+import ./retries { Direction, may_lead }
 import ./timeline { Timeline, is_by_time, is_consistent, is_earliest }
 
 part proofs/story
@@ -56,6 +57,28 @@ pub spec fn is_chain(lines: [Line], steps: [Int], from: Int, to: Int) -> Bool {
 // Some chain of messages and log order leads from one line to the other.
 pub spec fn is_chained(lines: [Line], from: Int, to: Int) -> Bool {
   any chain: Chain { is_chain(lines, chain.lines, from, to) }
+}
+
+// A chain that could be real if receipts answered later sends. None of its lines is known to come
+// before its start or after its end.
+pub spec fn is_open_chain(lines: [Line], steps: [Int], from: Int, to: Int) -> Bool {
+  steps.size >= 2
+    and steps[0] == from
+    and steps[steps.size - 1] == to
+    and (every at in 1..steps.size { may_lead(lines, steps[at - 1], steps[at]) })
+    and every step in steps {
+      not is_chained(lines, step, from) and not is_chained(lines, to, step)
+    }
+}
+
+pub spec fn may_be_chained(lines: [Line], from: Int, to: Int) -> Bool {
+  any chain: Chain { is_open_chain(lines, chain.lines, from, to) }
+}
+
+spec fn has_no_retries(lines: [Line]) -> Bool {
+  every send, line in lines {
+    every id in line.sent { links.is_first_send(lines, send, id) }
+  }
 }
 
 pub fn Story.of(all: Logs) -> Story {
@@ -120,6 +143,14 @@ pub fn Story.relations_to(self, chosen: Size) -> List<Relation> {
       and (relation is :after) == is_chained(lines, chosen, line)
   }
 
+  claim every line, relation in result {
+    if relation is :independent {
+      not may_be_chained(lines, line, chosen) and not may_be_chained(lines, chosen, line)
+    }
+  }
+
+  claim if has_no_retries(lines) { not result.has(:uncertain) }
+
   // In both directions, the direct causes reach just what the logs' own evidence does.
   prove every line in 0..lines.size {
     precedes(@causes, line, chosen) == is_chained(lines, line, chosen)
@@ -129,5 +160,18 @@ pub fn Story.relations_to(self, chosen: Size) -> List<Relation> {
     causes_match_evidence(lines, @causes, chosen, line)
   }
 
-  influence.relations(@causes, @timeline.order, chosen)
+  known = influence.relations(@causes, @timeline.order, chosen)
+
+  // Whatever is known to follow the chosen line can't have led to it, and the other way around.
+  is_before = known.map(relation => relation is :before)
+  is_after = known.map(relation => relation is :after)
+  past = Direction.past.reach(@logs.lines, chosen, barred: is_after)
+  future = Direction.future.reach(@logs.lines, chosen, barred: is_before)
+  proof open_chains_are_reached(lines, chosen, is_before, is_after, past, future)
+  proof known_marks_are_closed(lines, @causes, chosen, is_before, is_after)
+
+  List.filled_by(known.size, line => {
+    is_reached = past[line] or future[line]
+    if known[line] is :independent and is_reached { :uncertain } else { known[line] }
+  })
 }

@@ -31,3 +31,16 @@ test "a chain may pass through lines that send nothing" {
   expect story.timeline.order.lines == [0, 2, 3, 4, 1, 5, 6]
   expect [1, 2, 3, 4, 5, 6].filter(place => story.follows_previous(place)) == [1, 2, 3, 6]
 }
+
+test "a retry's influence is followed through other machines and other retries" {
+  relayed = logs_of(["1 send=q, 2 send=q", "1 send=r, 2 recv=q, 3 send=r", "4 recv=r"])
+  story = Story.of(relayed)
+  expect story.relations_to(1)
+    == [:before, :chosen, :independent, :uncertain, :uncertain, :uncertain]
+  expect story.relations_to(5) == [:uncertain, :uncertain, :before, :uncertain, :uncertain, :chosen]
+}
+
+test "a retry that's known to follow a receipt casts no doubt on it" {
+  all = logs_of(["1 send=q, 2 idle, 3 recv=no, 4 send=q", "1 recv=q, 2 send=no"])
+  expect Story.of(all).relations_to(4) == [:before, :independent, :after, :after, :chosen, :after]
+}

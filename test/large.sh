@@ -32,3 +32,9 @@ code=0
 [ ! -s out ]
 grep -qF 'sends 0 to' err
 [ "$(wc -l < err)" -le 402 ]
+
+# Any of 200,000 receipts may have answered any of 200,000 sends, and the pairs aren't tried in turn.
+yes '2027-01-06T10:00:00Z send=ping' | head -n 200000 > sender
+yes '2027-01-06T10:00:00Z recv=ping' | head -n 200000 > receiver
+"$PROGRAM" sender receiver --line receiver:200000 > out 2> err
+grep -qF '# uncertain: 199,999 lines' out

@@ -37,3 +37,33 @@ proof fn evidence_came_first(lines: [Line], moments: [Int], first: Int, second: 
   require has_one_sender_each(lines), is_possible(lines, moments), is_evidence(lines, first, second)
   claim moments[first] < moments[second]
 }
+
+// Each line of a real path happened between its two ends, so no chain can put it outside them.
+proof fn real_path_is_open(lines: [Line], moments: [Int], steps: [Int], from: Int, to: Int) {
+  require has_one_sender_each(lines), is_possible(lines, moments)
+  claim if is_real_path(lines, moments, steps, from, to) {
+    story.is_open_chain(lines, steps, from, to)
+  }
+
+  if is_real_path(lines, moments, steps, from, to) {
+    prove every at in 0..steps.size {
+      not is_chained(lines, steps[at], from) and not is_chained(lines, to, steps[at])
+    } by {
+      path_moves_forward(lines, moments, steps, 0, at)
+      path_moves_forward(lines, moments, steps, at, steps.size - 1)
+      chained_came_first(lines, moments, steps[at], from)
+      chained_came_first(lines, moments, to, steps[at])
+    }
+  }
+}
+
+proof fn path_moves_forward(lines: [Line], moments: [Int], steps: [Int], early: Int, late: Int) {
+  require 0 <= early <= late < steps.size
+  require is_real_path(lines, moments, steps, steps[0], steps[steps.size - 1])
+  claim 0 <= steps[early] < moments.size
+    and 0 <= steps[late] < moments.size
+    and moments[steps[early]] <= moments[steps[late]]
+  decreases late
+
+  if early < late { path_moves_forward(lines, moments, steps, early, late - 1) }
+}

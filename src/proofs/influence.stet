@@ -1,7 +1,7 @@
 part of influence
 
 // A chain can be given one more step at its start.
-proof fn extend_back(causes: [List<Size>], from: Int, next: Int, to: Int) {
+pub proof fn extend_back(causes: [List<Size>], from: Int, next: Int, to: Int) {
   require is_direct(causes, from, next), next == to or precedes(causes, next, to)
   claim precedes(causes, from, to)
 

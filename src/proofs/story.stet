@@ -62,3 +62,101 @@ proof fn extend_by_evidence(lines: [Line], causes: [List<Size>], from: Int, last
     influence.extend_on(causes, from, to - 1, to)
   }
 }
+
+// The two searches from the chosen line cover every open chain that ends or starts there.
+proof fn open_chains_are_reached(
+  lines: [Line],
+  chosen: Size,
+  is_before: [Bool],
+  is_after: [Bool],
+  past: [Bool],
+  future: [Bool],
+) {
+  require Direction.past.is_closed(lines, is_after, past),
+    Direction.future.is_closed(lines, is_before, future)
+  require chosen < lines.size, past[chosen], future[chosen]
+  require every line in 0..lines.size {
+    is_before[line] == is_chained(lines, line, chosen)
+      and is_after[line] == is_chained(lines, chosen, line)
+  }
+
+  claim every line in 0..lines.size {
+    (if may_be_chained(lines, line, chosen) { past[line] })
+      and (if may_be_chained(lines, chosen, line) { future[line] })
+  }
+
+  prove every line in 0..lines.size {
+    every chain: Chain {
+      if is_open_chain(lines, chain.lines, line, chosen) { past[line] }
+    }
+  } by {
+    past_is_reached(lines, is_after, past, chain.lines, 0)
+  }
+
+  prove every line in 0..lines.size {
+    every chain: Chain {
+      if is_open_chain(lines, chain.lines, chosen, line) { future[line] }
+    }
+  } by {
+    future_is_reached(lines, is_before, future, chain.lines, chain.lines.size - 1)
+  }
+}
+
+spec fn is_unbarred(lines: [Line], barred: [Bool], steps: [Int]) -> Bool {
+  (every step in steps { 0 <= step < barred.size and not barred[step] })
+    and every at in 1..steps.size { may_lead(lines, steps[at - 1], steps[at]) }
+}
+
+proof fn past_is_reached(lines: [Line], barred: [Bool], past: [Bool], steps: [Int], at: Int) {
+  require Direction.past.is_closed(lines, barred, past), is_unbarred(lines, barred, steps)
+  require 0 <= at < steps.size, past[steps[steps.size - 1]]
+  claim past[steps[at]]
+  decreases steps.size - at
+
+  if at + 1 < steps.size { past_is_reached(lines, barred, past, steps, at + 1) }
+}
+
+proof fn future_is_reached(lines: [Line], barred: [Bool], future: [Bool], steps: [Int], at: Int) {
+  require Direction.future.is_closed(lines, barred, future), is_unbarred(lines, barred, steps)
+  require 0 <= at < steps.size, future[steps[0]]
+  claim future[steps[at]]
+  decreases at
+
+  if at > 0 { future_is_reached(lines, barred, future, steps, at - 1) }
+}
+
+// With no retries, every step is a direct cause, so the searches find only what's already marked.
+proof fn known_marks_are_closed(
+  lines: [Line],
+  causes: [List<Size>],
+  chosen: Size,
+  is_before: [Bool],
+  is_after: [Bool],
+) {
+  spec past = range_list(0, lines.size).map(line => line == chosen or is_before[line])
+  spec future = range_list(0, lines.size).map(line => line == chosen or is_after[line])
+
+  require are_causes(lines, causes), is_before.size == lines.size, is_after.size == lines.size
+  require every line in 0..lines.size {
+    is_before[line] == precedes(causes, line, chosen)
+      and is_after[line] == precedes(causes, chosen, line)
+  }
+
+  claim if has_no_retries(lines) {
+    Direction.past.is_closed(lines, is_after, past)
+      and Direction.future.is_closed(lines, is_before, future)
+  }
+
+  if has_no_retries(lines) {
+    prove every first in 0..lines.size {
+      every second in 0..lines.size {
+        if may_lead(lines, first, second) {
+          (if past[second] { past[first] }) and (if future[first] { future[second] })
+        }
+      }
+    } by {
+      if past[second] { influence.extend_back(causes, first, second, chosen) }
+      if future[first] { influence.extend_on(causes, chosen, first, second) }
+    }
+  }
+}

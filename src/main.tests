@@ -192,6 +192,13 @@ test "an empty log makes an empty timeline" with scenarios {
   })
 }
 
+test "a log that's given under two names is refused" with scenarios {
+  with_logs(() => {
+    write_file("a", "2027-01-06T10:00:00Z up")
+    expect run_command("a ./a --line a:1") == refused("./a is the same file as a")
+  })
+}
+
 test "input that can't be used is refused" with scenarios {
   with_logs(() => {
     write_file("copy", web)

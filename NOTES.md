@@ -33,7 +33,8 @@
 - All times are shown with 0, 3, 6 or 9 decimals, whichever is the fewest that loses nothing. Digits
   after the ninth are dropped as a log is read.
 - A log is refused if its first line has no time, or if a line starts like a date and an hour but
-  isn't a valid time. So is a log whose name is given twice.
+  isn't a valid time. So is a file that's given twice, by any name or link. A copy of a log counts
+  as another machine's.
 - Identifiers are compared byte for byte. A bare `send=` or `recv=` names no message.
 - A contradiction is reported as one loop, even if there are more, and it may not be the shortest.
   No warnings are printed with it. A step that's a message names each identifier that forces it,

@@ -37,11 +37,27 @@ data Failure { outcome: Outcome, message: Text }
 
 fn bad_input(message: Str) -> Failure { Failure { outcome: :bad_input, message } }
 
+// Files are compared, and not their names, since a link or another spelling leads to the same log.
+fn refuse_repeats(files: [cli.File]) {
+  var names = Map<(Int, Int), Text>()
+  for file in files {
+    name = file.text()
+    stat = (io.stat(file.path()) catch e { fail bad_input(e.unquoted()) })
+      else fail bad_input("{name}: no such file or folder")
+
+    if names.get((stat.device, stat.inode)) is some(first) {
+      problem = if first == name { "is given twice" } else { "is the same file as {first}" }
+      fail bad_input("{name} {problem}")
+    }
+
+    names[(stat.device, stat.inode)] = name
+  }
+}
+
 fn read_logs(files: [cli.File], prefixes: Prefixes) -> Logs {
   var all = Logs()
   for file in files {
     name = file.text()
-    if all.names.has(name) { fail bad_input("{name} is given twice") }
     contents = io.reader(file.path()).read_all() catch e { fail bad_input(e.unquoted()) }
     all.add(name, contents, prefixes) catch BadLine(bad) {
       fail bad_input("{name}:{bad.number}: {bad.fault.message}")
@@ -65,6 +81,7 @@ fn merge(all: Logs) -> Story {
 }
 
 fn run(options: Options) {
+  refuse_repeats(options.files)
   all = read_logs(options.files, Prefixes { send: options.send, receive: options.recv })
   chosen = options.line.map(label => find_line(all, label))
   merged = merge(all)

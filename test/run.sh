@@ -15,6 +15,21 @@ head -n 2 out | diff expected -
 cat slow | "$PROGRAM" fast /dev/stdin > out
 grep -qF '+5s  /dev/stdin:1  recv=m' out
 
+# Two pipes are two logs, and so are two copies of a file.
+cp slow copy
+cat slow | (exec 3<&0; cat slow | "$PROGRAM" fast slow copy /dev/fd/3 /dev/stdin > out)
+grep -qF '# 5 lines from 5 logs.' out
+
+# A link leads to the same log.
+ln -s slow soft
+ln slow hard
+for link in soft hard; do
+  code=0
+  "$PROGRAM" slow fast "$link" > out 2> err || code=$?
+  [ "$code" = 2 ]
+  [ "$(cat err)" = "cause: $link is the same file as slow" ]
+done
+
 # Output that was lost is never reported as a success.
 if [ -w /dev/full ]; then
   code=0

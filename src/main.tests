@@ -94,6 +94,19 @@ test "a retry isn't called independent of a receipt that may have answered it" w
   })
 }
 
+test "an offset counts even if a space sets it apart from the time" with scenarios {
+  expected = """
+      2027-01-06T10:00:00Z  a:1  CEST send=m
+    | 2027-01-06T10:00:01Z  b:1  recv=m
+    """
+
+  with_logs(() => {
+    write_file("a", "2027-01-06 12:00:00 +0200 CEST send=m")
+    write_file("b", "2027-01-06 05:00:01 -05:00 recv=m")
+    expect run_command("a b").stdout.cut_text("\n\n").0 == expected
+  })
+}
+
 test "--send and --recv choose other words for messages" with scenarios {
   with_logs(() => {
     write_file("a", "2027-01-06T10:00:05Z tx:7")

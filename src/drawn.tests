@@ -22,7 +22,14 @@ table Fraction | written: Str  | nanos: Int {
   too_fine     | ".9999999999" | 999_999_999
 }
 
-pub data Stamp { second: Second = 0, fraction: Fraction = :whole, zone: Zone = :utc }
+pub data Stamp {
+  second: Second = 0,
+  fraction: Fraction = :whole,
+  zone: Zone = :utc,
+  wants_space: Bool = false,
+}
+
+fn Stamp.is_spaced(self) -> Bool { @wants_space and @zone is :east | :west }
 
 // What ends a line, and how many blank lines follow it.
 table Ending   | written: Str  | blanks: Int {
@@ -80,11 +87,17 @@ pub fn Step.words(self) -> Text {
   if @is_send_first { "{start}{sends}{receipts}" } else { "{start}{receipts}{sends}" }
 }
 
-fn Stamp.written(self) -> Text {
-  "{@zone.minute}:0{@second}{@fraction.written}{@zone.offset} "
+fn Stamp.written(self, allows_space: Bool) -> Text {
+  space = if allows_space and @is_spaced() { " " } else { "" }
+  "{@zone.minute}:0{@second}{@fraction.written}{space}{@zone.offset} "
 }
 
 pub fn log_of(steps: [Step], machine: Machine) -> Text {
   own = steps.filter(step => step.machine == machine)
-  own.map(step => "{step.stamp?.written() else ""}{step.words()}{step.ending.written}").join("")
+
+  // A space may come before an offset only in a log that opens that way.
+  allows_space = own.first()?.stamp?.is_spaced() else false
+  own
+    .map(step => "{step.stamp?.written(allows_space) else ""}{step.words()}{step.ending.written}")
+    .join("")
 }

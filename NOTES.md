@@ -35,6 +35,8 @@
 - A log is refused if its first line has no time, or if a line starts like a date and an hour but
   isn't a valid time. So is a file that's given twice, by any name or link. A copy of a log counts
   as another machine's.
+- An offset that follows a space has four digits, at most 14 hours, and 00, 30 or 45 minutes. Any
+  other word there is text.
 - Identifiers are compared byte for byte. A bare `send=` or `recv=` names no message.
 - A contradiction is reported as one loop, even if there are more, and it may not be the shortest.
   No warnings are printed with it. A step that's a message names each identifier that forces it,

@@ -130,14 +130,19 @@ fn read_lines(machine: Size, contents: [u8], prefixes: Prefixes) -> List<Line> {
 
   spec rows = without_byte_order_mark(contents).parts('\n')
 
-  var lines = List<Line>(), number = 0
+  var lines = List<Line>(), number = 0, has_spaced_offsets = false
   for raw in without_byte_order_mark(contents).split('\n') {
     invariant 0 <= number <= rows.size and _rest.remaining() == rows[number..]
     invariant has_first_rows(lines, rows, number)
 
     number += 1
     if raw.trim().is_empty() { continue }
-    stamped = stamps.read(raw.trim_end()) catch _ { fail BadLine { number, fault: :bad_time } }
+
+    // The first line decides, so that text such as "-1000 credits" can't move a time in other logs.
+    if lines.is_empty() { has_spaced_offsets = stamps.has_spaced_offset(raw) }
+    stamped = stamps.read(raw.trim_end(), has_spaced_offsets) catch _ {
+      fail BadLine { number, fault: :bad_time }
+    }
 
     // A line with no time, as in a stack trace, takes that of the line above. It stays a line of
     // its own, since joining the two could put its receipts ahead of that line's sends.

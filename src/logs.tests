@@ -41,6 +41,14 @@ test "a time that's indented is only quoted, and isn't the line's own" {
   expect lines[1].logged == 1_000_000_000
 }
 
+test "a log's first line says whether offsets follow a space" {
+  ledger = lines_of("1970-01-01 00:00:01 opened\n1970-01-01 00:00:02 -1000 credits")
+  expect ledger[1].logged == 2_000_000_000 and ledger[1].text.utf8_lossy() == "-1000 credits"
+
+  summer = lines_of("\n1970-01-01 01:00:01 +0100\r\n1970-01-01 02:00:02 +0200 up")
+  expect summer.map(line => line.logged) == [1_000_000_000, 2_000_000_000]
+}
+
 test "a bad line is refused by its number" {
   expect lines_of("\nJan 6 10:00:00 up") fails BadLine { number: 2, fault: :no_first_time }
   expect lines_of("2027-01-06T10:00:00Z\n2027-01-06T25:00:00Z") fails BadLine {

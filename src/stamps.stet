@@ -30,19 +30,51 @@ fn has_opening(line: [u8]) -> Bool {
 const blanks = ascii_set(" \t")
 const zone_starts = ascii_set("Zz+-")
 
-// Splits a line into its time and the rest. It returns none if the line has no timestamp, and fails
-// if it has a damaged one, so that a typing mistake isn't taken for a line with no time.
-pub fn read(line: [u8]) -> Stamped? {
+// A timestamp up to the first blank after its opening, and what follows that.
+type Parts { stamp: [u8], rest: [u8] }
+
+fn Parts.of(line: [u8]) -> Parts? {
   if not has_opening(line) { return none }
 
   // The search starts after the opening, which may have a space between the date and the time.
   end = opening.size + line[opening.size..].find_in_or_end(blanks)
-  stamp = line[..end].utf8() else fail BadStamp {}
-  has_zone = line[opening.size..end].find_in(zone_starts) is not none
-  standard = stamp.replace(",", ".") + if has_zone { "" } else { "Z" }
-  parsed = time.Timestamp.parse(standard) catch _ { fail BadStamp {} }
+  Parts { stamp: line[..end], rest: line[end..].trim() }
+}
+
+fn Parts.has_zone(self) -> Bool { @stamp[opening.size..].find_in(zone_starts) is not none }
+
+// The next word, if the timestamp has no zone and that word could be it.
+fn Parts.spaced_offset(self) -> [u8]? {
+  word = @rest[..@rest.find_in_or_end(blanks)]
+  if not @has_zone() and is_offset(word) { word } else { none }
+}
+
+// Whether a word is like +0200 or -05:30. No zone in use is over 14 hours out or has other minutes.
+fn is_offset(word: [u8]) -> Bool {
+  if word.size < 5 or word[0] is not '+' | '-' { return false }
+  hours = word[1..3].parse_digits(10) else return false
+  minutes = word[3..].strip_prefix(":") else word[3..]
+  hours <= 14 and minutes.utf8() is some("00" | "30" | "45")
+}
+
+// Whether the line starts like 2027-01-06 12:00:00 +0200.
+pub fn has_spaced_offset(line: [u8]) -> Bool { Parts.of(line)?.spaced_offset() is not none }
+
+// Splits a line into its time and the rest. It returns none if the line has no timestamp, and fails
+// if it has a damaged one, so that a typing mistake isn't taken for a line with no time.
+pub fn read(line: [u8], has_spaced_offsets: Bool = false) -> Stamped? {
+  parts = try Parts.of(line)
+  var stamp = (parts.stamp.utf8() else fail BadStamp {}).replace(",", "."), rest = parts.rest
+  if has_spaced_offsets and parts.spaced_offset() is some(offset) {
+    stamp.add(offset.utf8_lossy())
+    rest = rest[offset.size..].trim()
+  } else if not parts.has_zone() {
+    stamp.add("Z")
+  }
+
+  parsed = time.Timestamp.parse(stamp) catch _ { fail BadStamp {} }
   (seconds, nanos) = parsed.to_parts()
-  Stamped { time: i128(seconds) * nanos_per_second + nanos, rest: line[end..].trim() }
+  Stamped { time: i128(seconds) * nanos_per_second + nanos, rest }
 }
 
 // How many digits follow the seconds. One precision serves a whole timeline, to line it up.

@@ -16,6 +16,24 @@ test "each way of writing a time gives the same instant" {
   expect read(stamp) == Stamped { time: 1_250_000_000, rest: [] }
 }
 
+test "an offset after a space is read only if it's asked for" {
+  line = each("1970-01-01 05:45:00 +0545 up", "1969-12-31 14:30:00.0\t-09:30  up")
+  expect has_spaced_offset(line) and read(line, true) == Stamped { time: 0, rest: "up".bytes }
+  expect read("1970-01-01 00:00:00 +0100") == Stamped { time: 0, rest: "+0100".bytes }
+}
+
+test "other numbers after a time are text" {
+  word =
+    each("+1500", "-0215", "+02", "+200", "+02000", "0200", "+0200ms", "+-100", "+02:", "+02::00")
+  line = "1970-01-01 00:00:00 {word}"
+  expect not has_spaced_offset(line) and read(line, true) == Stamped { time: 0, rest: word.bytes }
+}
+
+test "a time has only one zone" {
+  line = each("1970-01-01T00:00:00Z +0200", "1970-01-01T01:00:00+01:00 +0200")
+  expect read(line, true) == Stamped { time: 0, rest: "+0200".bytes }
+}
+
 test "other lines have no time" {
   expect read(each("", "  at main.py:3", "2027-01-06 is a date", "10:00:00 up")) is none
 }

@@ -36,6 +36,12 @@ test "blank lines are counted but not kept, and a line with no time takes the on
   expect lines[1].logged == 1_000_000_000
 }
 
+test "a byte-order mark or zero bytes in the middle of a log don't hide a line's time" {
+  padding = each("\u{feff}", "\u{0}\u{0}\u{0}")
+  lines = lines_of("1970-01-01T00:00:01Z down\n{padding}1970-01-01T00:00:09Z up")
+  expect lines[1].logged == 9_000_000_000 and lines[1].text.utf8_lossy() == "up"
+}
+
 test "a time that's indented is only quoted, and isn't the line's own" {
   lines = lines_of("1970-01-01T00:00:01Z last run:\n  1970-01-01T00:00:09Z")
   expect lines[1].logged == 1_000_000_000

@@ -22,7 +22,16 @@ table Fraction | written: Str  | nanos: Int {
   too_fine     | ".9999999999" | 999_999_999
 }
 
+// What a crash, or joining two files, may leave in front of a time.
+table Padding | written: Str {
+  clean       | ""
+  joined      | "\u{feff}"
+  crashed     | "\u{0}\u{0}"
+  both        | "\u{0}\u{feff}\u{0}"
+}
+
 pub data Stamp {
+  padding: Padding = :clean,
   second: Second = 0,
   fraction: Fraction = :whole,
   zone: Zone = :utc,
@@ -89,7 +98,7 @@ pub fn Step.words(self) -> Text {
 
 fn Stamp.written(self, allows_space: Bool) -> Text {
   space = if allows_space and @is_spaced() { " " } else { "" }
-  "{@zone.minute}:0{@second}{@fraction.written}{space}{@zone.offset} "
+  "{@padding.written}{@zone.minute}:0{@second}{@fraction.written}{space}{@zone.offset} "
 }
 
 pub fn log_of(steps: [Step], machine: Machine) -> Text {

@@ -37,6 +37,7 @@
   as another machine's.
 - An offset that follows a space has four digits, at most 14 hours, and 00, 30 or 45 minutes. Any
   other word there is text.
+- Byte-order marks and zero bytes in front of a time are skipped, on any line.
 - Identifiers are compared byte for byte. A bare `send=` or `recv=` names no message.
 - A contradiction is reported as one loop, even if there are more, and it may not be the shortest.
   No warnings are printed with it. A step that's a message names each identifier that forces it,

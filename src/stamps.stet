@@ -33,7 +33,18 @@ const zone_starts = ascii_set("Zz+-")
 // A timestamp up to the first blank after its opening, and what follows that.
 type Parts { stamp: [u8], rest: [u8] }
 
-fn Parts.of(line: [u8]) -> Parts? {
+// Joining two logs can leave a byte-order mark before a time, and a crash can leave zero bytes.
+fn without_padding(line: [u8]) -> [u8] {
+  var rest = line
+  while (rest.strip_prefix("\u{0}") else rest.strip_prefix("\u{feff}")) is some(shorter) {
+    rest = shorter
+  }
+
+  rest
+}
+
+fn Parts.of(padded: [u8]) -> Parts? {
+  line = without_padding(padded)
   if not has_opening(line) { return none }
 
   // The search starts after the opening, which may have a space between the date and the time.

@@ -184,6 +184,16 @@ test "nor can its name, or what a warning or a loop quotes from it" with scenari
   })
 }
 
+test "nor can a name that a refusal quotes" with scenarios {
+  hiding = "a\u{1b}[8m"
+  with_logs(() => {
+    write_file(hiding, "no time")
+    arguments = each("'{hiding}'", "'{hiding}' '{hiding}'", "web --line '{hiding}:1'")
+    ran = run_command(arguments)
+    expect ran.exit_code == 2 and ran.stderr.contains("a\u{fffd}[8m")
+  })
+}
+
 test "columns line up, whatever the widths of the nudges and the names" with scenarios {
   expected = """
       2027-01-06T10:02:00Z        東京:1  send=m

@@ -43,4 +43,5 @@
   No warnings are printed with it. A step that's a message names each identifier that forces it,
   once, and none that the line only sends again.
 - A warning is about one word, so a line that repeats the word gets the warning again.
-- Control characters other than tabs, and bytes that aren't UTF-8, are shown as U+FFFD in a log's text.
+- Control characters other than tabs, and bytes that aren't UTF-8, are shown as U+FFFD in a log's text
+  and its name.

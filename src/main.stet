@@ -35,7 +35,9 @@ table Outcome   | exit_code: u8 {
 
 data Failure { outcome: Outcome, message: Text }
 
-fn bad_input(message: Str) -> Failure { Failure { outcome: :bad_input, message } }
+fn bad_input(message: Str) -> Failure {
+  Failure { outcome: :bad_input, message: report.printable(message) }
+}
 
 // Files are compared, and not their names, since a link or another spelling leads to the same log.
 fn refuse_repeats(files: [cli.File]) {

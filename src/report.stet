@@ -125,6 +125,6 @@ pub fn two_senders_text(all: Logs, clash: TwoSenders) -> Text {
 fn label(all: Logs, line: Size) -> Text { printable(all.label(line)) }
 
 // A log may hold anything, and mustn't be able to redraw the terminal. Tabs are harmless, and stay.
-fn printable(bytes: [u8]) -> Text {
+pub fn printable(bytes: [u8]) -> Text {
   bytes.split('\t').map(part => printf.replace_control_chars(part.utf8_lossy())).join("\t")
 }

@@ -77,6 +77,10 @@ pub fn Logs.add(edit self, name: Str, contents: [u8], prefixes: Prefixes = Prefi
   }
 
   claim if succeeds {
+    (old @names).is_prefix_of(@names) and @names[old @names.size] == name
+  }
+
+  claim if succeeds {
     are_lines_of(contents, old @names.size, @lines[old @lines.size..])
   }
 
@@ -107,9 +111,18 @@ spec fn Logs.has_label(self, index: Int, label: Str) -> Bool {
   @names[line.machine] == name and digits.parse_digits(10) == line.number
 }
 
+spec fn Logs.has_distinct_names(self) -> Bool {
+  every later in 0..@names.size {
+    every earlier in 0..later { @names[earlier] != @names[later] }
+  }
+}
+
 // Finds the line that has this label.
 pub fn Logs.find(self, label: Str) -> Size {
   claim if succeeds { result < @lines.size and @has_label(result, label) }
+  claim if fails and @has_distinct_names() {
+    every index in 0..@lines.size { not @has_label(index, label) }
+  }
 
   (name, some(digits)) = label.cut_last(':') else fail BadLabel.malformed
   number = digits.parse_digits(10) else fail BadLabel.malformed

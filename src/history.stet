@@ -97,6 +97,8 @@ pub proof fn independent_holds_in_any_history(
   }
 
   real_path_is_open(lines, real.moments, path.lines, line, chosen)
+
+  // A path from the chosen line is the same, with the two lines swapped.
   real_path_is_open(lines, real.moments, path.lines, chosen, line)
 }
 

@@ -146,7 +146,6 @@ fn read_lines(machine: Size, contents: [u8], prefixes: Prefixes) -> List<Line> {
   var lines = List<Line>(), number = 0, has_spaced_offsets = false
   for raw in without_byte_order_mark(contents).split('\n') {
     invariant 0 <= number <= rows.size and _rest.remaining() == rows[number..]
-    invariant has_first_rows(lines, rows, number)
 
     number += 1
     if raw.trim().is_empty() { continue }

@@ -104,12 +104,6 @@ fn cross(ids: [MessageId], edit uncrossed: Map<MessageId, List<Size>>, edit pend
       uncrossed.get(each) == if ids[..at].has(each) { none } else { (old uncrossed).get(each) }
     }
 
-    invariant every line: Size {
-      pending.has(line)
-        == ((old pending).has(line)
-          or any each in ids[..at] { (old uncrossed).get(each) is some(ends) and ends.has(line) })
-    }
-
     if uncrossed.swap_remove(id) is some(ends) { pending.append(ends) }
   }
 }

@@ -52,6 +52,8 @@ proof fn real_path_is_open(lines: [Line], moments: [Int], steps: [Int], from: In
       path_moves_forward(lines, moments, steps, 0, at)
       path_moves_forward(lines, moments, steps, at, steps.size - 1)
       chained_came_first(lines, moments, steps[at], from)
+
+      // Nor can a chain lead back to it from the end.
       chained_came_first(lines, moments, to, steps[at])
     }
   }

@@ -22,8 +22,6 @@ proof fn causes_match_evidence(lines: [Line], causes: [List<Size>], from: Int, t
   // Each direct cause is evidence, so the same chain serves.
   prove every chain: Chain {
     if influence.leads(causes, chain.lines, from, to) { is_chained(lines, from, to) }
-  } by {
-    prove is_chain(lines, chain.lines, from, to)
   }
 
   prove every chain: Chain {
@@ -93,6 +91,7 @@ proof fn open_chains_are_reached(
     past_is_reached(lines, is_after, past, chain.lines, 0)
   }
 
+  // The future is the same, walking each chain from its start and not from its end.
   prove every line in 0..lines.size {
     every chain: Chain {
       if is_open_chain(lines, chain.lines, chosen, line) { future[line] }

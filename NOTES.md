@@ -9,6 +9,26 @@
   pair `uncertain`. If two machines sent it, neither surely came first, so we refuse the logs.
 - **Must a receipt's time be later than its send's, or may it be the same?** We allow the same time,
   since any gap would be invented. The receipt is still listed below the send.
+- **Should a reused identifier be matched in turn?** If `ping` is sent every second, each receipt is
+  still only placed after the first send, with a warning. Pairing the nth receipt with the nth send
+  would be tighter, but wrong whenever a message is lost or delivered twice.
+- **What if a log starts after a message's first send?** A receipt of the lost send is linked to the
+  retry, with no warning. That can give a wrong order or a false contradiction. The logs can't show
+  it, so the alternative is an option that names identifiers to ignore.
+- **May one line log a request and its reply?** We take a line's receipts to come before its sends,
+  so `send=q recv=r` is reported as a loop if r answers q. The alternative is to split the line into
+  two events, in the order of its words.
+- **Should punctuation and quotes be understood?** We split only at whitespace. So `(send=m)` and
+  JSON name no message, and nothing warns if the logs name none at all. `send="job 1"` is linked to
+  `recv="job 2"`, and placeholders such as `""` and `-` are linked like any identifier. The
+  alternative is to read logfmt, or to take a pattern.
+- **Should a last line with no newline be trusted?** We trust it, as files that are written by hand
+  often end so. But if a live log is copied partway through `recv=req-17`, it's linked to `req-1`
+  with no warning. The alternative is to warn, or to ignore that word.
+- **Should a time that we can't fully read be refused?** A zone's name, as in `12:00:00 CET`, or a
+  short ` +02` is left as text, and the time is taken as UTC. A later line in another format, such
+  as `[2027-01-06T12:00:00Z]`, takes the time above it. The marks stay right, but the times can be
+  hours out with no warning. Names like CST mean several zones, so they'd need an option for each log.
 
 ## Rules that must always hold
 1. A receipt never comes before its send, either in the listing or by its time.
@@ -38,6 +58,7 @@
 - An offset that follows a space has four digits, at most 14 hours, and 00, 30 or 45 minutes. Any
   other word there is text.
 - Byte-order marks and zero bytes in front of a time are skipped, on any line.
+- A leap second is read as the second after it, so the lines that follow may be nudged.
 - Identifiers are compared byte for byte. A bare `send=` or `recv=` names no message.
 - A contradiction is reported as one loop, even if there are more, and it may not be the shortest.
   No warnings are printed with it. A step that's a message names each identifier that forces it,

@@ -81,16 +81,19 @@ and 3 if the output couldn't be written. Loops, errors and warnings go to standa
 - If a machine sends an identifier again, receipts are linked to its first send, with a warning. If
   two machines send the same one, the logs are refused.
 
-"Independent" means that these logs show no chain. A message that wasn't logged can't be seen.
+"Independent" means that these logs show no chain. A message that wasn't logged can't be seen, and
+nor can one that's wrapped in brackets, JSON or color codes. Quotes and commas count as part of an
+identifier.
 
-The logs are held in memory. A million short lines take about 1.3 seconds and 400 MB.
+The logs are held in memory. A million short lines take about 2 seconds and 400 MB, or 3 seconds and
+500 MB with `--line`.
 
 ## What's proved, and what's tested
 
 These are proved of each log that's accepted:
 - Every line that isn't blank is kept once, in order, with its own line number.
 - A line's sends and receipts are just those that the words of its text name.
-- If `--line` finds a line, it's in the log and at the number that were named.
+- `--line` finds the line with the log's name and the number that were given, if there is one.
 
 These are proved of the merge, for any lines once they've been read:
 - A receipt is placed after the first send of its message, and its time is no earlier.
@@ -114,6 +117,12 @@ whichever send each receipt really answered and whatever the clocks said:
 - The order of the rows is one that could have happened.
 - Logs of something that really happened are never called contradictory.
 
+Those four need the logs to be faithful in two ways. If they aren't, a mark can be wrong, and a real
+run can be called contradictory.
+- If any send of a message is logged, so is the one that each receipt answered. A log that was
+  rotated between a first try and its retry breaks this.
+- Each line is one moment. A line that logs both a request and its reply, as `send=q recv=r`, isn't.
+
 The proofs begin after a line's time is split from its text, and stop before anything is printed.
 They take Stet's library to work as its authors say. These are only tested, by examples and by
 comparing the whole command's output with a slow model:
@@ -123,8 +132,8 @@ comparing the whole command's output with a slow model:
 - The words of the warnings and refusals, the reason for each step of a loop, and the exit codes.
 
 The model draws up to 12 lines in three logs, given in any order, with or without `--line`. They
-have fractions, offsets, blank lines, lines with no time, and up to three sends and three receipts
-on a line.
+have fractions, offsets with and without a space, stray bytes before a time, blank lines, lines with
+no time, and up to three sends and three receipts on a line.
 
-Examples alone test `--send` and `--recv`, bad options, damaged times, control characters and lost
-output. A script runs a million lines through the built program.
+Examples alone test `--send` and `--recv`, bad options, a log that's given twice, damaged times,
+control characters and lost output. A script runs a million lines through the built program.

@@ -1,0 +1,90 @@
+// Which words name a message, as the whole command shows it.
+import server/scenarios { CommandResult }
+import ./commands { legend, run_logs }
+
+test "quoted identifiers are compared whole, and without their quotes" with scenarios {
+  a = """
+    2027-01-06T10:00:01Z queued send="job 1"
+    2027-01-06T10:00:03Z queued send='job 2'
+    2027-01-06T10:00:06Z ping send="m"
+
+    """
+
+  b = """
+    2027-01-06T10:00:02Z took recv="job 2"
+    2027-01-06T10:00:04Z pong recv=m
+
+    """
+
+  expected = """
+      2027-01-06T10:00:01Z      a.log:1  queued send="job 1"
+    | 2027-01-06T10:00:03Z      a.log:2  queued send='job 2'
+    | 2027-01-06T10:00:03Z +1s  b.log:1  took recv="job 2"
+    ~ 2027-01-06T10:00:06Z      a.log:3  ping send="m"
+    | 2027-01-06T10:00:06Z +2s  b.log:2  pong recv=m
+
+    # 5 lines from 2 logs. 2 nudged forward.
+    {legend}
+
+    """
+
+  expect run_logs(a, b) == CommandResult { stdout: expected }
+}
+
+test "identifiers that differ after a space aren't linked" with scenarios {
+  a = "2027-01-06T10:00:05Z queued send=\"job 1\"\n"
+  b = "2027-01-06T10:00:02Z took recv=\"job 2\"\n"
+  expected = """
+    chosen        2027-01-06T10:00:02Z  b.log:1  took recv="job 2"
+    independent ~ 2027-01-06T10:00:05Z  a.log:1  queued send="job 1"
+
+    # 2 lines from 2 logs. 0 nudged forward.
+    {legend}
+    # before: 0 lines could have influenced b.log:1.
+    # after: 0 lines could have been influenced by it.
+    # independent: 1 line had no chain to or from it.
+
+    """
+
+  stderr = "cause: warning: b.log:1 receives job 2, which no log sends\n"
+  expect run_logs(a, b, "--line b.log:1") == CommandResult { stdout: expected, stderr }
+}
+
+test "placeholders name no message" with scenarios {
+  a = "2027-01-06T10:00:02Z GET /health send=- recv=-\n"
+  b = "2027-01-06T10:00:01Z idle send=\"\" recv=\"-\"\n"
+  expected = """
+      2027-01-06T10:00:01Z  b.log:1  idle send="" recv="-"
+    ~ 2027-01-06T10:00:02Z  a.log:1  GET /health send=- recv=-
+
+    # 2 lines from 2 logs. 0 nudged forward.
+    {legend}
+
+    """
+
+  ran = run_logs(a, b)
+  expect ran.exit_code == 0 and ran.stdout == expected
+}
+
+test "an identifier with no closing quote is ignored, with a warning" with scenarios {
+  a = "2027-01-06T10:00:01Z send=m\n2027-01-06T10:00:04Z send=\"job 1\n"
+  b = "2027-01-06T10:00:02Z recv=m\n2027-01-06T10:00:03Z recv=\"job 1\n"
+  expected = """
+      2027-01-06T10:00:01Z  a.log:1  send=m
+    | 2027-01-06T10:00:02Z  b.log:1  recv=m
+    | 2027-01-06T10:00:03Z  b.log:2  recv="job 1
+    ~ 2027-01-06T10:00:04Z  a.log:2  send="job 1
+
+    # 4 lines from 2 logs. 0 nudged forward.
+    {legend}
+
+    """
+
+  stderr = """
+    cause: warning: a.log:2 has an identifier with no closing quote, so it is ignored
+    cause: warning: b.log:2 has an identifier with no closing quote, so it is ignored
+
+    """
+
+  expect run_logs(a, b) == CommandResult { stdout: expected, stderr }
+}

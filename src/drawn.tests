@@ -2,7 +2,14 @@
 
 // There are few of each, so that times tie and messages cross.
 pub type Machine = a | b | c
-pub type Message = p | q | r | s
+
+pub table Message | id: Str {
+  p               | "p"
+  q               | "p,q"
+  r               | "job 1"
+  s               | "job recv=p 2"
+}
+
 type Messages = List<Message> where it.size <= 3
 type Second = Int where 0 <= it <= 3
 
@@ -48,6 +55,21 @@ table Ending   | written: Str  | blanks: Int {
   spaced_lines | " \n\t\r\n\n" | 2
 }
 
+table Quote | mark: Str {
+  bare      | ""
+  double    | `"`
+  single    | "'"
+}
+
+// Words at the end of a line that look as if they named a message.
+pub table Decoy | written: Str         | unclosed: Int {
+  nothing       | ""                   | 0
+  dashes        | " send=- recv=-"     | 0
+  quoted        | ` send="" recv='-'`  | 0
+  open          | ` recv="job 1`       | 1
+  both_open     | ` send='p recv="p\"` | 2
+}
+
 // One line of one machine's log.
 pub data Step {
   machine: Machine,
@@ -55,6 +77,8 @@ pub data Step {
   receives: Messages,
   sends: Messages,
   is_send_first: Bool,
+  quote: Quote,
+  decoy: Decoy,
   ending: Ending,
 }
 
@@ -88,12 +112,23 @@ pub fn label(steps: [Step], at: Size) -> Text {
   "{steps[at].machine.name}:{1 + above.sum(step => 1 + step.ending.blanks)}"
 }
 
+// An identifier with a space in it has to be quoted.
+fn Step.quote_for(self, message: Message) -> Quote {
+  if @quote is :bare and message.id.contains(" ") { :double } else { @quote }
+}
+
+fn Step.word(self, prefix: Str, message: Message) -> Text {
+  quote = @quote_for(message).mark
+  " {prefix}{quote}{message.id}{quote}"
+}
+
 // What follows the time. A line with no time is indented, as in a stack trace.
 pub fn Step.words(self) -> Text {
-  receipts = @receives.map(message => " recv={message.name}").join("")
-  sends = @sends.map(message => " send={message.name}").join("")
+  receipts = @receives.map(message => @word("recv=", message)).join("")
+  sends = @sends.map(message => @word("send=", message)).join("")
   start = if @stamp is none { "  more" } else { "work" }
-  if @is_send_first { "{start}{sends}{receipts}" } else { "{start}{receipts}{sends}" }
+  messages = if @is_send_first { sends + receipts } else { receipts + sends }
+  "{start}{messages}{@decoy.written}"
 }
 
 fn Stamp.written(self, allows_space: Bool) -> Text {

@@ -83,7 +83,7 @@ fn reason(steps: [Step], first: Size, second: Size) -> Text {
   var names = List<Text>()
   for message in steps[first].sends {
     if steps[second].receives.has(message) and first_send(steps, message) == first {
-      names.push_unique(message.name)
+      names.push_unique(message.id)
     }
   }
 
@@ -196,21 +196,26 @@ fn expect_timeline(steps: [Step], chosen: Size?, output: Str) {
   expect output == "{expected}\n{summary(rows, chosen)}"
 }
 
-// There's one for each word that receives what nobody sent, or repeats an earlier line's send.
+// There's one for each word that leaves a quote open, receives what nobody sent, or repeats an
+// earlier line's send.
 fn warnings(steps: [Step]) -> List<Text> {
   var found = List<Text>()
   for at, step in steps {
     start = "cause: warning: {label(steps, at)}"
+    for _ in 0..step.decoy.unclosed {
+      found.push("{start} has an identifier with no closing quote, so it is ignored")
+    }
+
     for message in step.receives {
       if first_send(steps, message) is none {
-        found.push("{start} receives {message.name}, which no log sends")
+        found.push("{start} receives {message.id}, which no log sends")
       }
     }
 
     for message in step.sends {
       if first_send(steps[..at], message) is some(first) {
         found.push(
-          "{start} sends {message.name} again, "
+          "{start} sends {message.id} again, "
             + "so its receipts are only known to follow {label(steps, first)}"
         )
       }
@@ -230,7 +235,7 @@ fn refusals(steps: [Step]) -> List<Text> {
         if one.machine == other.machine or not other.sends.has(message) { continue }
         found.push(
           "cause: {label(steps, first)} and {label(steps, second)} both send "
-            + "{message.name}, but only one machine may send each identifier\n"
+            + "{message.id}, but only one machine may send each identifier\n"
         )
       }
     }

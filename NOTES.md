@@ -19,8 +19,7 @@
   so `send=q recv=r` is reported as a loop if r answers q. The alternative is to split the line into
   two events, in the order of its words.
 - **Should punctuation and quotes be understood?** We split only at whitespace. So `(send=m)` and
-  JSON name no message, and nothing warns if the logs name none at all. `send="job 1"` is linked to
-  `recv="job 2"`, and placeholders such as `""` and `-` are linked like any identifier. The
+  JSON name no message, and nothing warns if the logs name none at all. The
   alternative is to read logfmt, or to take a pattern.
 - **Should a last line with no newline be trusted?** We trust it, as files that are written by hand
   often end so. But if a live log is copied partway through `recv=req-17`, it's linked to `req-1`
@@ -43,6 +42,8 @@
    never decides which lines are said to be ordered.
 8. A line is never called independent of one that it may have influenced, whichever send each
    receipt really answered.
+9. Two lines are linked by a message only if they name the same whole identifier, however each is
+   quoted or punctuated.
 
 ## Other rules
 - A line with no known chain to or from the chosen one is `uncertain` if there'd be one with every
@@ -59,7 +60,9 @@
   other word there is text.
 - Byte-order marks and zero bytes in front of a time are skipped, on any line.
 - A leap second is read as the second after it, so the lines that follow may be nudged.
-- Identifiers are compared byte for byte. A bare `send=` or `recv=` names no message.
+- Identifiers are compared byte for byte.
+- What follows a closing quote, up to the next whitespace, is ignored. A word whose quote is never
+  closed ends at the first whitespace, and the words after it are read as usual.
 - A contradiction is reported as one loop, even if there are more, and it may not be the shortest.
   No warnings are printed with it. A step that's a message names each identifier that forces it,
   once, and none that the line only sends again.

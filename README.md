@@ -76,14 +76,18 @@ and 3 if the output couldn't be written. Loops, errors and warnings go to standa
 - A later line with no time, as in a stack trace, takes that of the line above. Blank lines are skipped.
 - The word `send=ID` is a send, and `recv=ID` is a receipt. Words end at whitespace. If your logs
   say `tx:ID` and `rx:ID`, pass `--send tx: --recv rx:`.
+- An identifier may be in double or single quotes, as in `send="job 1"`, and the quotes aren't part
+  of it. It runs to the next such quote on the line that doesn't follow a backslash. Backslashes stay
+  in it, and nothing inside it names another message. If the quote is never closed, that word is
+  ignored, with a warning.
+- An identifier that's empty or just `-` names no message, quoted or not.
 - A line may have several of these words, and its receipts count as coming before its sends.
 - A message may be received many times, or never. A receipt with no send gets a warning.
 - If a machine sends an identifier again, receipts are linked to its first send, with a warning. If
   two machines send the same one, the logs are refused.
 
 "Independent" means that these logs show no chain. A message that wasn't logged can't be seen, and
-nor can one that's wrapped in brackets, JSON or color codes. Quotes and commas count as part of an
-identifier.
+nor can one that's wrapped in brackets, JSON or color codes. Commas count as part of an identifier.
 
 The logs are held in memory. A million short lines take about 2 seconds and 400 MB, or 3 seconds and
 500 MB with `--line`.

@@ -1,5 +1,6 @@
 // Works out each line's direct causes: the line above it, and the sends that it receives.
-import ./logs { Line, MessageId, is_grouped }
+import ./logs { Line, is_grouped }
+import ./words { MessageId }
 
 // Something that the logs leave open, which the reader should know about. The numbers index lines.
 pub type Doubt =

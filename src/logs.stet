@@ -1,8 +1,6 @@
 // Reads each machine's log into lines, with their times and the messages that they mention.
 import ./stamps { Time }
-
-// An identifier stays as bytes. Repairing bad UTF-8 could make two different ones equal.
-pub type MessageId = List<u8>
+import ./words { MessageId, Prefixes }
 
 pub data Line {
   machine: Size,  // The position of its log in `Logs.names`.
@@ -11,10 +9,8 @@ pub data Line {
   text: List<u8>,
   sent: List<MessageId>,
   received: List<MessageId>,
+  unclosed_quotes: Size,  // How many of its words were ignored for having one.
 }
-
-// How a word starts if it names a message. The rest of the word is the identifier.
-pub data Prefixes { send: Text = "send=", receive: Text = "recv=" }
 
 pub table Fault | message: Str {
   bad_time      | "the timestamp isn't a valid time, such as 2027-01-06T10:00:00.250Z"
@@ -163,22 +159,12 @@ fn read_lines(machine: Size, contents: [u8], prefixes: Prefixes) -> List<Line> {
       else fail BadLine { number, fault: :no_first_time }
 
     text = stamped?.rest else raw.trim_end()
-    sent = ids_after(prefixes.send, text)
-    received = ids_after(prefixes.receive, text)
-    lines.push(Line { machine, number, logged, text, sent, received })
+    found = words.split(text, prefixes)
+    sent = words.ids(found, :send)
+    received = words.ids(found, :receipt)
+    unclosed_quotes = found.count(word => word.meaning is :unclosed)
+    lines.push(Line { machine, number, logged, text, sent, received, unclosed_quotes })
   }
 
   lines
-}
-
-// What follows the prefix in each word that starts with it. A bare prefix names no message.
-fn ids_after(prefix: Str, text: [u8]) -> List<MessageId> {
-  claim are_ids_in(text, prefix, result)
-
-  var ids = List<MessageId>()
-  for word in text.words() {
-    if word.strip_prefix(prefix) is some(id) and not id.is_empty() { ids.push(id) }
-  }
-
-  ids
 }

@@ -2,10 +2,11 @@
 import cli
 import io
 import ./links { TwoSenders }
-import ./logs { BadLine, Logs, Prefixes }
+import ./logs { BadLine, Logs }
 import ./order { Loop }
 import ./report
 import ./story { Story }
+import ./words { Prefixes }
 
 // Merges logs from machines whose clocks disagree into one timeline.
 //
@@ -82,14 +83,14 @@ fn merge(all: Logs) -> Story {
   }
 }
 
+fn warn(message: Str) { io.print_error("cause: warning: {message}") }
+
 fn run(options: Options) {
   refuse_repeats(options.files)
   all = read_logs(options.files, Prefixes { send: options.send, receive: options.recv })
   chosen = options.line.map(label => find_line(all, label))
   merged = merge(all)
-  for doubt in merged.doubts {
-    io.print_error("cause: warning: {report.doubt_text(all, doubt)}")
-  }
+  report.write_warnings(merged, warn)
 
   io.with_stdout(add => report.write_timeline(merged, chosen, add)) catch e {
     fail Failure { outcome: :lost_output, message: "the timeline is incomplete: {e.text()}" }

@@ -109,7 +109,19 @@ fn reason(all: Logs, line: Size, next: Size) -> Text {
   "sends {ids.map(id => printable(id)).join(" and ")} to"
 }
 
-pub fn doubt_text(all: Logs, doubt: Doubt) -> Text {
+// Passes each warning about the merged logs to `warn`.
+pub fn write_warnings(merged: Story, warn: fn(Str)) {
+  all = merged.logs
+  for index, line in all.lines {
+    for _ in 0..line.unclosed_quotes {
+      warn("{label(all, index)} has an identifier with no closing quote, so it is ignored")
+    }
+  }
+
+  for doubt in merged.doubts { warn(doubt_text(all, doubt)) }
+}
+
+fn doubt_text(all: Logs, doubt: Doubt) -> Text {
   match doubt {
     :never_sent(id, receipt) => "{label(all, receipt)} receives {printable(id)}, which no log sends"
     :sent_again(id, first, again) => "{label(all, again)} sends {printable(id)} again, "

@@ -1,7 +1,8 @@
 // Finds the lines that might be joined by a chain. The logs only force a receipt to follow the
 // first send of its message, but it may have answered any of them.
 import ./links { is_line_above }
-import ./logs { Line, MessageId }
+import ./logs { Line }
+import ./words { MessageId }
 
 // Which way to look from a line: at what may have led to it, or at what it may have led to.
 pub type Direction = past | future

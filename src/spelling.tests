@@ -1,6 +1,7 @@
 // Draws identifiers, writes them into a line in any way that's allowed, and expects to read just
 // those back. What's expected comes from the drawing, and never from parsing the line.
-import ./logs { Line, Logs, Prefixes }
+import ./logs { Logs }
+import ./words { Prefixes }
 
 table Style | send: Str | receive: Str {
   usual     | "send="   | "recv="

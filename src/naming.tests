@@ -88,3 +88,42 @@ test "an identifier with no closing quote is ignored, with a warning" with scena
 
   expect run_logs(a, b) == CommandResult { stdout: expected, stderr }
 }
+
+test "brackets and end marks don't hide a message" with scenarios {
+  (sent, received) = each(("call (send=m)", "got (recv=m)"), ("send=m, ok", "recv=m"))
+  ran = run_logs(
+    "2027-01-06T10:00:03Z {sent}\n",
+    "2027-01-06T10:00:01Z {received}\n",
+    "--line b.log:1",
+  )
+
+  expect ran.stdout.starts_with("before        2027-01-06T10:00:03Z      a.log:1  {sent}\n")
+  expect ran.exit_code == 0 and ran.stderr == ""
+}
+
+test "nor do they with --send and --recv" with scenarios {
+  a = """
+    2027-01-06T10:00:03Z call (tx:m)
+    2027-01-06T10:00:04Z answered [rx:r].
+
+    """
+
+  b = """
+    2027-01-06T10:00:01Z got rx:m, working
+    2027-01-06T10:00:05Z msg="done tx:r"
+
+    """
+
+  expected = """
+      2027-01-06T10:00:03Z      a.log:1  call (tx:m)
+    | 2027-01-06T10:00:03Z +2s  b.log:1  got rx:m, working
+    | 2027-01-06T10:00:05Z      b.log:2  msg="done tx:r"
+    | 2027-01-06T10:00:05Z +1s  a.log:2  answered [rx:r].
+
+    # 4 lines from 2 logs. 2 nudged forward.
+    {legend}
+
+    """
+
+  expect run_logs(a, b, "--send tx: --recv rx:") == CommandResult { stdout: expected }
+}

@@ -61,13 +61,22 @@ table Quote | mark: Str {
   single    | "'"
 }
 
+// What stands on each side of a word that names a message.
+table Wrapping | front: Str | back: Str {
+  alone        | ""         | ""
+  listed       | ""         | ","
+  bracketed    | "("        | ")"
+  nested       | `[{"'`     | `'"}].;:`
+}
+
 // Words at the end of a line that look as if they named a message.
-pub table Decoy | written: Str         | unclosed: Int {
-  nothing       | ""                   | 0
-  dashes        | " send=- recv=-"     | 0
-  quoted        | ` send="" recv='-'`  | 0
-  open          | ` recv="job 1`       | 1
-  both_open     | ` send='p recv="p\"` | 2
+pub table Decoy | written: Str          | unclosed: Int {
+  nothing       | ""                    | 0
+  dashes        | " send=- recv=-"      | 0
+  wrapped       | " (send=-), recv=..." | 0
+  quoted        | ` send="" recv='-'`   | 0
+  open          | ` recv="job 1`        | 1
+  both_open     | ` send='p recv="p\"`  | 2
 }
 
 // One line of one machine's log.
@@ -78,6 +87,7 @@ pub data Step {
   sends: Messages,
   is_send_first: Bool,
   quote: Quote,
+  wrapping: Wrapping,
   decoy: Decoy,
   ending: Ending,
 }
@@ -119,7 +129,7 @@ fn Step.quote_for(self, message: Message) -> Quote {
 
 fn Step.word(self, prefix: Str, message: Message) -> Text {
   quote = @quote_for(message).mark
-  " {prefix}{quote}{message.id}{quote}"
+  " {@wrapping.front}{prefix}{quote}{message.id}{quote}{@wrapping.back}"
 }
 
 // What follows the time. A line with no time is indented, as in a stack trace.

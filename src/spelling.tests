@@ -6,6 +6,7 @@ import ./words { Prefixes }
 table Style | send: Str | receive: Str {
   usual     | "send="   | "recv="
   short     | "tx:"     | "rx:"
+  bracketed | "[tx:"    | "((rx:"
 }
 
 table Quote | mark: Str {
@@ -30,7 +31,18 @@ table Piece | written: Str {
 }
 
 type Pieces = List<Piece> where it.size <= 4
-data Mention { is_send: Bool, pieces: Pieces, quote: Quote? }
+
+const openers = `([{"'`
+const closers = `)]}"'.,;:`
+
+// Each number chooses one of the openers or the closers.
+type Marks = List<u8> where it.size <= 3
+
+fn marks_text(marks: Marks, set: Str) -> Text {
+  marks.map(mark => "{Char(set[Int(mark) % set.size])}").join("")
+}
+
+data Mention { front: Marks, is_send: Bool, pieces: Pieces, quote: Quote?, back: Marks }
 type Mentions = List<Mention> where it.size <= 4
 
 // The pieces, changed as little as will let them be written with this quote or with none.
@@ -43,13 +55,17 @@ fn Mention.id(self) -> Text {
 
   id = id.replace(" ", "_").replace("\t", "_")
   if Quote.all.any(quote => id.starts_with(quote.mark)) { id = "z{id}" }
-  if [",", ")", `"`, "'"].any(mark => id.ends_with(mark)) { "{id}z" } else { id }
+  if id.bytes.last() is some(last) and closers.has(last) { "{id}z" } else { id }
 }
 
 fn Mention.written(self, style: Style) -> Text {
   prefix = if @is_send { style.send } else { style.receive }
   quote = @quote?.mark else ""
-  "{prefix}{quote}{@id()}{quote}"
+
+  // A quote that directly followed the prefix would open an identifier.
+  var back = marks_text(@back, closers)
+  if @quote is none and @id() == "" { back = back.trim_start_chars(ascii_set(`"'`)) }
+  "{marks_text(@front, openers)}{prefix}{quote}{@id()}{quote}{back}"
 }
 
 fn ids_of(mentions: [Mention], is_send: Bool) -> List<Text> {
@@ -80,7 +96,33 @@ test "a quote that's never closed loses its own word, and no other" (
 ) {
   text = before.map(mention => mention.written(style)).join(" ")
   id = Mention { ..open, quote }.id().replace(" ", "_")
-  unclosed = "{if open.is_send { style.send } else { style.receive }}{quote.mark}{id}"
+  prefix = if open.is_send { style.send } else { style.receive }
+  unclosed = "{marks_text(open.front, openers)}{prefix}{quote.mark}{id}"
   received = ids_of(before, false) + ["last"]
   expect_ids("{text} {unclosed} {style.receive}last", style, ids_of(before, true), received)
+}
+
+// Nothing that these make is quoted, bracketed, a placeholder or followed by an end mark.
+table Plain | written: Str {
+  send      | "send="
+  receipt   | "recv="
+  letter    | "a"
+  inner     | ",b"
+  dashed    | "-1"
+  backslash | `\`
+  space     | " "
+  carriage  | "\r"
+  vertical  | "\u{b}"
+}
+
+test "a plain identifier is whatever follows the prefix in its word" (parts: List<Plain>) {
+  text = parts.map(part => part.written).join("")
+  [sent, received] = ["send=", "recv="].map(prefix => {
+    text.words()
+      .filter_map(word => word.strip_prefix(prefix))
+      .filter(id => id != "")
+      .map(id => "{id}")
+  }) else panic("two prefixes")
+
+  expect_ids(text, :usual, sent, received)
 }

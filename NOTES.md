@@ -18,9 +18,6 @@
 - **May one line log a request and its reply?** We take a line's receipts to come before its sends,
   so `send=q recv=r` is reported as a loop if r answers q. The alternative is to split the line into
   two events, in the order of its words.
-- **Should punctuation and quotes be understood?** We split only at whitespace. So `(send=m)` and
-  JSON name no message, and nothing warns if the logs name none at all. The
-  alternative is to read logfmt, or to take a pattern.
 - **Should a last line with no newline be trusted?** We trust it, as files that are written by hand
   often end so. But if a live log is copied partway through `recv=req-17`, it's linked to `req-1`
   with no warning. The alternative is to warn, or to ignore that word.
@@ -44,6 +41,8 @@
    receipt really answered.
 9. Two lines are linked by a message only if they name the same whole identifier, however each is
    quoted or punctuated.
+10. A plain identifier, with none of those quotes, brackets, end marks or placeholders, is just
+    what follows the prefix in its word.
 
 ## Other rules
 - A line with no known chain to or from the chosen one is `uncertain` if there'd be one with every
@@ -61,6 +60,8 @@
 - Byte-order marks and zero bytes in front of a time are skipped, on any line.
 - A leap second is read as the second after it, so the lines that follow may be nudged.
 - Identifiers are compared byte for byte.
+- A prefix may itself begin with a bracket or a quote. If a word then fits both prefixes, it has the
+  one that starts sooner.
 - What follows a closing quote, up to the next whitespace, is ignored. A word whose quote is never
   closed ends at the first whitespace, and the words after it are read as usual.
 - A contradiction is reported as one loop, even if there are more, and it may not be the shortest.

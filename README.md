@@ -80,14 +80,16 @@ and 3 if the output couldn't be written. Loops, errors and warnings go to standa
   of it. It runs to the next such quote on the line that doesn't follow a backslash. Backslashes stay
   in it, and nothing inside it names another message. If the quote is never closed, that word is
   ignored, with a warning.
+- A word may have any run of `( [ { " '` in front of the prefix, and an unquoted identifier loses any
+  run of `) ] } " ' . , ; :` at its end. So `(send=m)` and `recv=m,` both name `m`, but `a,b` stays
+  whole. A row still shows the line as it was logged.
 - An identifier that's empty or just `-` names no message, quoted or not.
 - A line may have several of these words, and its receipts count as coming before its sends.
 - A message may be received many times, or never. A receipt with no send gets a warning.
 - If a machine sends an identifier again, receipts are linked to its first send, with a warning. If
   two machines send the same one, the logs are refused.
 
-"Independent" means that these logs show no chain. A message that wasn't logged can't be seen, and
-nor can one that's wrapped in brackets, JSON or color codes. Commas count as part of an identifier.
+"Independent" means that these logs show no chain. A message that wasn't logged can't be seen.
 
 The logs are held in memory. A million short lines take about 2 seconds and 400 MB, or 3 seconds and
 500 MB with `--line`.

@@ -3,7 +3,7 @@
 // An identifier stays as bytes. Repairing bad UTF-8 could make two different ones equal.
 pub type MessageId = List<u8>
 
-// How a word starts if it names a message. The identifier follows.
+// How a word starts if it names a message, after any openers. The identifier follows.
 pub data Prefixes { send: Text = "send=", receive: Text = "recv=" }
 
 pub type Role = send | receipt
@@ -14,6 +14,8 @@ pub type Meaning = text | bare(Role, id: [u8]) | quoted(Role, id: [u8]) | unclos
 pub data Word { start: Size, end: Size, meaning: Meaning }
 
 const spaces = ascii_set_where(c => c.is_space())
+const openers = ascii_set(`([{"'`)
+const closers = ascii_set(`)]}"'.,;:`)
 
 pub fn split(text: [u8], prefixes: Prefixes) -> List<Word> {
   var words = List<Word>(), start = text.skip(0, spaces)
@@ -48,17 +50,19 @@ fn read_word(text: [u8], start: Size, prefixes: Prefixes) -> Word {
     return Word { start, end: next_space(text, close), meaning }
   }
 
-  id = text[at..end]
+  id = text[at..end].trim_end_chars(closers)
   Word { start, end, meaning: if is_placeholder(id) { :text } else { :bare(role, id) } }
 }
 
 fn next_space(text: [u8], from: Size) -> Size { from + text[from..].find_in_or_end(spaces) }
 
-// Which prefix the word at `start` has, and where that ends.
+// Which prefix the word at `start` has, and where that ends. A prefix may itself begin with an
+// opener, so it's looked for before each one is skipped.
 fn find_prefix(text: [u8], start: Size, prefixes: Prefixes) -> (Role, Size)? {
-  if text[start..].starts_with(prefixes.send) { return (:send, start + prefixes.send.size) }
-  if text[start..].starts_with(prefixes.receive) {
-    return (:receipt, start + prefixes.receive.size)
+  for at in start..text.size {
+    if text[at..].starts_with(prefixes.send) { return (:send, at + prefixes.send.size) }
+    if text[at..].starts_with(prefixes.receive) { return (:receipt, at + prefixes.receive.size) }
+    if not openers.has(text[at]) { break }
   }
 
   none

@@ -164,6 +164,14 @@ test "doubts are warnings, and the timeline is still printed" with scenarios {
   })
 }
 
+test "a log that's given alone needn't name a message" with scenarios {
+  with_logs(() => {
+    write_file("a", "2027-01-06T10:00:00Z up")
+    ran = run_command("a")
+    expect ran.exit_code == 0 and ran.stderr == ""
+  })
+}
+
 test "a log can't redraw the terminal" with scenarios {
   with_logs(() => {
     write_file("a", concat(["2027-01-06T10:00:00Z a\tb\u{1b}[2J\r", [0xff]]))

@@ -62,8 +62,13 @@ test "placeholders name no message" with scenarios {
 
     """
 
-  ran = run_logs(a, b)
-  expect ran.exit_code == 0 and ran.stdout == expected
+  stderr = """
+    cause: warning: a.log names no message, so nothing orders it against the other logs
+    cause: warning: b.log names no message, so nothing orders it against the other logs
+
+    """
+
+  expect run_logs(a, b) == CommandResult { stdout: expected, stderr }
 }
 
 test "an identifier with no closing quote is ignored, with a warning" with scenarios {

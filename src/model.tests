@@ -198,7 +198,7 @@ fn expect_timeline(steps: [Step], chosen: Size?, output: Str) {
 
 // There's one for each word that leaves a quote open, receives what nobody sent, or repeats an
 // earlier line's send.
-fn warnings(steps: [Step]) -> List<Text> {
+fn word_warnings(steps: [Step]) -> List<Text> {
   var found = List<Text>()
   for at, step in steps {
     start = "cause: warning: {label(steps, at)}"
@@ -219,6 +219,22 @@ fn warnings(steps: [Step]) -> List<Text> {
             + "so its receipts are only known to follow {label(steps, first)}"
         )
       }
+    }
+  }
+
+  found
+}
+
+// There's at most one of each kind for each log.
+fn log_warnings(steps: [Step]) -> List<Text> {
+  var found = List<Text>()
+  for machine in Machine.all {
+    own = steps.filter(step => step.machine == machine)
+    if not own.is_empty() and own.all(step => step.sends.is_empty() and step.receives.is_empty()) {
+      found.push(
+        "cause: warning: {machine.name} names no message, "
+          + "so nothing orders it against the other logs"
+      )
     }
   }
 
@@ -259,7 +275,8 @@ fn expect_model(steps: [Step], options: Options) {
     } else {
       expect ran.exit_code == 0
       expect_timeline(steps, options.chosen(steps), ran.stdout)
-      expect ran.stderr.lines().map(line => "{line}").sorted() == warnings(steps).sorted()
+      warnings = word_warnings(steps) + log_warnings(steps)
+      expect ran.stderr.lines().map(line => "{line}").sorted() == warnings.sorted()
     }
   })
 }

@@ -88,6 +88,7 @@ and 3 if the output couldn't be written. Loops, errors and warnings go to standa
 - A message may be received many times, or never. A receipt with no send gets a warning.
 - If a machine sends an identifier again, receipts are linked to its first send, with a warning. If
   two machines send the same one, the logs are refused.
+- If two or more logs are given, each one that has lines but names no message gets a warning.
 
 "Independent" means that these logs show no chain. A message that wasn't logged can't be seen.
 

@@ -186,6 +186,9 @@ test "nor can its name, or what a warning or a loop quotes from it" with scenari
     expect ran.stdout.starts_with("  2027-01-06T10:00:00Z  a\u{fffd}:1  recv=x\u{fffd}\n")
     expect ran.stderr == "cause: warning: a\u{fffd}:1 receives x\u{fffd}, which no log sends\n"
 
+    write_file("c\u{1b}", "2027-01-06T10:00:00Z idle")
+    expect run_command("a\u{1b} c\u{1b}").stderr.contains("warning: c\u{fffd} names no message")
+
     write_file("b", "2027-01-06T10:00:00Z recv=x\u{1b} send=x\u{1b}")
     expect run_command("b").stderr
       .contains("b:1  recv=x\u{fffd} send=x\u{fffd}\n      sends x\u{fffd} to\n")

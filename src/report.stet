@@ -7,6 +7,7 @@ import ./logs { Logs }
 import ./order { Loop }
 import ./stamps { Precision }
 import ./story { Story, is_chained }
+import ./warnings
 
 // Passes the timeline to `add`, a row at a time. If a line is chosen, each row begins with its
 // relation to that line.
@@ -116,6 +117,11 @@ pub fn write_warnings(merged: Story, warn: fn(Str)) {
     for _ in 0..line.unclosed_quotes {
       warn("{label(all, index)} has an identifier with no closing quote, so it is ignored")
     }
+  }
+
+  for machine in warnings.silent_logs(all) {
+    name = printable(all.names[machine])
+    warn("{name} names no message, so nothing orders it against the other logs")
   }
 
   for doubt in merged.doubts { warn(doubt_text(all, doubt)) }

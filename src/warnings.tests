@@ -1,6 +1,6 @@
 // The warnings about logs that may give a wrong story, as the whole command prints them.
-import server/scenarios
-import ./commands { run_logs }
+import server/scenarios { CommandResult }
+import ./commands { legend, run_logs }
 
 fn silent(name: Str) -> Text {
   "cause: warning: {name} names no message, so nothing orders it against the other logs\n"
@@ -14,4 +14,47 @@ test "a log that names no message gets one warning" with scenarios {
 
 test "a log with no lines gets none, but counts as one of the logs" with scenarios {
   expect run_logs("2027-01-06T10:00:01Z idle\n", each("", " \n\n")).stderr == silent("a.log")
+}
+
+fn cut(line: Str, id: Str) -> Text {
+  "cause: warning: {line} ends with no newline, so {id} may be cut short\n"
+}
+
+test "an identifier that may be cut short is still linked, with a warning" with scenarios {
+  a = "2027-01-06T10:00:01Z send=req-17\n2027-01-06T10:00:05Z send=req-1\n"
+  expected = """
+      2027-01-06T10:00:01Z      a.log:1  send=req-17
+    | 2027-01-06T10:00:05Z      a.log:2  send=req-1
+    | 2027-01-06T10:00:05Z +3s  b.log:1  recv=req-1
+
+    # 3 lines from 2 logs. 1 nudged forward.
+    {legend}
+
+    """
+
+  expect run_logs(a, "2027-01-06T10:00:02Z recv=req-1")
+    == CommandResult { stdout: expected, stderr: cut("b.log:1", "req-1") }
+}
+
+test "that warning comes before a refusal for two senders, or a loop" with scenarios {
+  stderr = cut("b.log:1", "req-1")
+    + "cause: a.log:1 and b.log:1 both send req-1, but only one machine may send each identifier\n"
+
+  expect run_logs("2027-01-06T10:00:01Z send=req-1\n", "2027-01-06T10:00:02Z send=req-1")
+    == CommandResult { exit_code: 2, stderr }
+
+  ran = run_logs("2027-01-06T10:00:01Z recv=r send=q\n", "2027-01-06T10:00:02Z send=r recv=q")
+  expect ran.exit_code == 1 and ran.stdout == ""
+  expect ran.stderr.starts_with(cut("b.log:1", "q") + "cause: the logs contradict each other")
+}
+
+test "it's given just if the last byte is in a word that names an unquoted identifier"
+    with scenarios {
+  a = "2027-01-06T10:00:01Z send=m\n"
+  b = "2027-01-06T10:00:02Z recv=m\n\n  "
+  expect run_logs(a, b + each("(recv=m),", "recv=m")).stderr == cut("b.log:3", "m")
+  expect run_logs(a, b + "send=x\u{1b}").stderr == cut("b.log:3", "x\u{fffd}")
+
+  whole = each("recv=m ", "recv=m\r", "recv=m ok", "recv='m'", "send='x recv=m'", "recv=-", "recv=")
+  expect run_logs(a, b + whole).stderr == ""
 }

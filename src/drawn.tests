@@ -47,12 +47,14 @@ pub data Stamp {
 
 fn Stamp.is_spaced(self) -> Bool { @wants_space and @zone is :east | :west }
 
-// What ends a line, and how many blank lines follow it.
-table Ending   | written: Str  | blanks: Int {
-  lf           | "\n"          | 0
-  crlf         | "\r\n"        | 0
-  empty_line   | "\n\n"        | 1
-  spaced_lines | " \n\t\r\n\n" | 2
+// What ends a line, what ends it if it's the log's last, and how many blank lines follow it.
+pub table Ending   | written: Str  | last: Str     | blanks: Int {
+  lf           | "\n"          | "\n"          | 0
+  cut          | "\n"          | ""            | 0
+  crlf         | "\r\n"        | "\r\n"        | 0
+  cut_crlf     | "\r\n"        | "\r"          | 0
+  empty_line   | "\n\n"        | "\n\n"        | 1
+  spaced_lines | " \n\t\r\n\n" | " \n\t\r\n\n" | 2
 }
 
 table Quote | mark: Str {
@@ -95,7 +97,7 @@ pub data Step {
 pub type Steps = List<Step> where it.size <= 12
 
 // The model's answer doesn't depend on the order of the logs, so the program's mustn't either.
-table LogOrder | written: Str {
+pub table LogOrder | written: Str {
   abc          | "a b c"
   acb          | "a c b"
   bac          | "b a c"
@@ -141,6 +143,12 @@ pub fn Step.words(self) -> Text {
   "{start}{messages}{@decoy.written}"
 }
 
+// The message that the line's last word names, if it's written with no quotes.
+pub fn Step.last_bare_message(self) -> Message? {
+  message = try (if @is_send_first { @sends + @receives } else { @receives + @sends }).last()
+  if @decoy is :nothing and @quote_for(message) is :bare { message } else { none }
+}
+
 fn Stamp.written(self, allows_space: Bool) -> Text {
   space = if allows_space and @is_spaced() { " " } else { "" }
   "{@padding.written}{@zone.minute}:0{@second}{@fraction.written}{space}{@zone.offset} "
@@ -151,7 +159,11 @@ pub fn log_of(steps: [Step], machine: Machine) -> Text {
 
   // A space may come before an offset only in a log that opens that way.
   allows_space = own.first()?.stamp?.is_spaced() else false
-  own
-    .map(step => "{step.stamp?.written(allows_space) else ""}{step.words()}{step.ending.written}")
-    .join("")
+  var log = ""
+  for at, step in own {
+    ending = if at == own.size - 1 { step.ending.last } else { step.ending.written }
+    log.add("{step.stamp?.written(allows_space) else ""}{step.words()}{ending}")
+  }
+
+  log
 }

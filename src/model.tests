@@ -241,16 +241,31 @@ fn log_warnings(steps: [Step]) -> List<Text> {
   found
 }
 
+// These come first, in the order that the logs were given.
+fn cut_warnings(steps: [Step], options: Options) -> Text {
+  var text = ""
+  for name in options.order.written.words() {
+    at = steps.find_last_where(step => step.machine.name == name) else continue
+    if steps[at].ending is :cut and steps[at].last_bare_message() is some(message) {
+      text.add("cause: warning: {label(steps, at)} ends with no newline, ")
+      text.add("so {message.id} may be cut short\n")
+    }
+  }
+
+  text
+}
+
 // Any one of these may be given as the reason for refusing the logs.
-fn refusals(steps: [Step]) -> List<Text> {
+fn refusals(steps: [Step], options: Options) -> List<Text> {
   rule = "a log has to begin with a timestamp, such as 2027-01-06T10:00:00.250Z"
   var found = untimed_openings(steps).map(at => "cause: {label(steps, at)}: {rule}\n")
+  cuts = cut_warnings(steps, options)
   for first, one in steps {
     for second, other in steps {
       for message in one.sends {
         if one.machine == other.machine or not other.sends.has(message) { continue }
         found.push(
-          "cause: {label(steps, first)} and {label(steps, second)} both send "
+          "{cuts}cause: {label(steps, first)} and {label(steps, second)} both send "
             + "{message.id}, but only one machine may send each identifier\n"
         )
       }
@@ -265,18 +280,24 @@ fn expect_model(steps: [Step], options: Options) {
     for machine in Machine.all { write_file(machine.name, log_of(steps, machine)) }
 
     ran = run_command(options.arguments(steps))
-    reasons = refusals(steps)
+    reasons = refusals(steps, options)
     if not reasons.is_empty() {
       expect ran.exit_code == 2 and ran.stdout == ""
       expect reasons.has(ran.stderr)
-    } else if has_loop(steps) {
+      return
+    }
+
+    cuts = cut_warnings(steps, options)
+    expect ran.stderr.starts_with(cuts)
+    stderr = ran.stderr[cuts.size..]
+    if has_loop(steps) {
       expect ran.exit_code == 1 and ran.stdout == ""
-      expect_loop(steps, ran.stderr)
+      expect_loop(steps, stderr)
     } else {
       expect ran.exit_code == 0
       expect_timeline(steps, options.chosen(steps), ran.stdout)
       warnings = word_warnings(steps) + log_warnings(steps)
-      expect ran.stderr.lines().map(line => "{line}").sorted() == warnings.sorted()
+      expect stderr.lines().map(line => "{line}").sorted() == warnings.sorted()
     }
   })
 }

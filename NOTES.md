@@ -18,9 +18,6 @@
 - **May one line log a request and its reply?** We take a line's receipts to come before its sends,
   so `send=q recv=r` is reported as a loop if r answers q. The alternative is to split the line into
   two events, in the order of its words.
-- **Should a last line with no newline be trusted?** We trust it, as files that are written by hand
-  often end so. But if a live log is copied partway through `recv=req-17`, it's linked to `req-1`
-  with no warning. The alternative is to warn, or to ignore that word.
 - **Should a time that we can't fully read be refused?** A zone's name, as in `12:00:00 CET`, or a
   short ` +02` is left as text, and the time is taken as UTC. A later line in another format, such
   as `[2027-01-06T12:00:00Z]`, takes the time above it. The marks stay right, but the times can be
@@ -65,8 +62,10 @@
 - What follows a closing quote, up to the next whitespace, is ignored. A word whose quote is never
   closed ends at the first whitespace, and the words after it are read as usual.
 - A contradiction is reported as one loop, even if there are more, and it may not be the shortest.
-  No warnings are printed with it. A step that's a message names each identifier that forces it,
-  once, and none that the line only sends again.
+  A step that's a message names each identifier that forces it, once, and none that the line only
+  sends again.
+- The warning about an identifier that may be cut short comes first. It's the only one that's printed
+  with a loop or a refusal for two senders, and none is printed with any other refusal.
 - A warning is about one word, so a line that repeats the word gets the warning again.
 - Control characters other than tabs, and bytes that aren't UTF-8, are shown as U+FFFD in a log's text
   and its name.

@@ -89,6 +89,9 @@ and 3 if the output couldn't be written. Loops, errors and warnings go to standa
 - If a machine sends an identifier again, receipts are linked to its first send, with a warning. If
   two machines send the same one, the logs are refused.
 - If two or more logs are given, each one that has lines but names no message gets a warning.
+- If a log's last byte is in a word that names an unquoted identifier, that may have been cut short,
+  as when a live log is copied. It's still linked, with a warning, which is printed even before a
+  loop or a refusal for two senders.
 
 "Independent" means that these logs show no chain. A message that wasn't logged can't be seen.
 

@@ -48,13 +48,13 @@ pub data Stamp {
 fn Stamp.is_spaced(self) -> Bool { @wants_space and @zone is :east | :west }
 
 // What ends a line, what ends it if it's the log's last, and how many blank lines follow it.
-pub table Ending   | written: Str  | last: Str     | blanks: Int {
-  lf           | "\n"          | "\n"          | 0
-  cut          | "\n"          | ""            | 0
-  crlf         | "\r\n"        | "\r\n"        | 0
-  cut_crlf     | "\r\n"        | "\r"          | 0
-  empty_line   | "\n\n"        | "\n\n"        | 1
-  spaced_lines | " \n\t\r\n\n" | " \n\t\r\n\n" | 2
+pub table Ending | written: Str  | last: Str     | blanks: Int {
+  lf             | "\n"          | "\n"          | 0
+  cut            | "\n"          | ""            | 0
+  crlf           | "\r\n"        | "\r\n"        | 0
+  cut_crlf       | "\r\n"        | "\r"          | 0
+  empty_line     | "\n\n"        | "\n\n"        | 1
+  spaced_lines   | " \n\t\r\n\n" | " \n\t\r\n\n" | 2
 }
 
 table Quote | mark: Str {
@@ -98,12 +98,12 @@ pub type Steps = List<Step> where it.size <= 12
 
 // The model's answer doesn't depend on the order of the logs, so the program's mustn't either.
 pub table LogOrder | written: Str {
-  abc          | "a b c"
-  acb          | "a c b"
-  bac          | "b a c"
-  bca          | "b c a"
-  cab          | "c a b"
-  cba          | "c b a"
+  abc              | "a b c"
+  acb              | "a c b"
+  bac              | "b a c"
+  bca              | "b c a"
+  cab              | "c a b"
+  cba              | "c b a"
 }
 
 pub data Options { order: LogOrder, choice: u8? }

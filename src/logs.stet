@@ -19,9 +19,16 @@ pub table Fault | message: Str {
 
 pub data BadLine { number: Size, fault: Fault }
 
+// An identifier that ends its log, which may have been copied while that was being written.
+pub data Cut { line: Size, id: MessageId }
+
 // All the lines of the first log, then all those of the second, and so on. Other modules refer to a
 // line by its index in `lines`.
-pub type Logs { pub readonly names: List<Text> = [], pub readonly lines: List<Line> = [] }
+pub type Logs {
+  pub readonly names: List<Text> = [],
+  pub readonly lines: List<Line> = [],
+  pub readonly cuts: List<Cut> = [],
+}
   claim every line in @lines { line.machine < @names.size }
   claim is_grouped(@lines)
 
@@ -85,6 +92,10 @@ pub fn Logs.add(edit self, name: Str, contents: [u8], prefixes: Prefixes = Prefi
   }
 
   lines = read_lines(@names.size, contents, prefixes)
+  if final_id(contents, lines, prefixes) is some(id) {
+    @cuts.push(Cut { line: @lines.size + lines.size - 1, id })
+  }
+
   @names.push(name)
   @lines.append(lines)
 }
@@ -167,4 +178,12 @@ fn read_lines(machine: Size, contents: [u8], prefixes: Prefixes) -> List<Line> {
   }
 
   lines
+}
+
+// The unquoted identifier, if any, whose word has the log's last byte.
+fn final_id(contents: [u8], lines: [Line], prefixes: Prefixes) -> MessageId? {
+  if (try contents.last()).is_space() { return none }
+  found = words.split((try lines.last()).text, prefixes)
+  :bare(_, id) = (try found.last()).meaning else return none
+  id
 }

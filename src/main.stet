@@ -89,6 +89,10 @@ fn run(options: Options) {
   refuse_repeats(options.files)
   all = read_logs(options.files, Prefixes { send: options.send, receive: options.recv })
   chosen = options.line.map(label => find_line(all, label))
+
+  // These come before the merge, since they may explain why it fails.
+  for cut in all.cuts { warn(report.cut_text(all, cut)) }
+
   merged = merge(all)
   report.write_warnings(merged, warn)
 

@@ -109,7 +109,7 @@ test "an offset counts even if a space sets it apart from the time" with scenari
 
 test "--send and --recv choose other words for messages" with scenarios {
   with_logs(() => {
-    write_file("a", "2027-01-06T10:00:05Z tx:7")
+    write_file("a", "2027-01-06T10:00:05Z tx:7\n")
     write_file("b", "2027-01-06T10:00:00Z rx:7 recv=ignored")
     ran = run_command("a b --send tx: --recv rx:")
     expect ran.stdout.contains("| 2027-01-06T10:00:05Z +5s  b:1") and ran.stderr == ""
@@ -134,8 +134,8 @@ test "a contradiction is reported as a loop, with no timeline" with scenarios {
     """
 
   with_logs(() => {
-    write_file("a", "2027-01-06T10:00:00Z recv=y\n2027-01-06T10:00:01Z send=x")
-    write_file("b", "2027-01-06T10:00:02Z recv=x send=y")
+    write_file("a", "2027-01-06T10:00:00Z recv=y\n2027-01-06T10:00:01Z send=x\n")
+    write_file("b", "2027-01-06T10:00:02Z recv=x send=y\n")
     expect run_command("a b") == CommandResult { exit_code: 1, stderr: expected }
   })
 }
@@ -158,7 +158,7 @@ test "doubts are warnings, and the timeline is still printed" with scenarios {
     """
 
   with_logs(() => {
-    write_file("a", "2027-01-06T10:00:00Z send=m recv=x\n2027-01-06T10:00:01Z send=m")
+    write_file("a", "2027-01-06T10:00:00Z send=m recv=x\n2027-01-06T10:00:01Z send=m\n")
     ran = run_command("a")
     expect ran.exit_code == 0 and ran.stderr == expected and ran.stdout.contains("a:2  send=m")
   })
@@ -181,7 +181,7 @@ test "a log can't redraw the terminal" with scenarios {
 
 test "nor can its name, or what a warning or a loop quotes from it" with scenarios {
   with_logs(() => {
-    write_file("a\u{1b}", "2027-01-06T10:00:00Z recv=x\u{1b}")
+    write_file("a\u{1b}", "2027-01-06T10:00:00Z recv=x\u{1b}\n")
     ran = run_command("a\u{1b}")
     expect ran.stdout.starts_with("  2027-01-06T10:00:00Z  a\u{fffd}:1  recv=x\u{fffd}\n")
     expect ran.stderr == "cause: warning: a\u{fffd}:1 receives x\u{fffd}, which no log sends\n"

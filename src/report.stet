@@ -3,7 +3,7 @@ import printf
 import unicode
 import ./influence { Relation }
 import ./links { Doubt, TwoSenders }
-import ./logs { Logs }
+import ./logs { Cut, Logs }
 import ./order { Loop }
 import ./stamps { Precision }
 import ./story { Story, is_chained }
@@ -108,6 +108,10 @@ fn reason(all: Logs, line: Size, next: Size) -> Text {
 
   ids = links.messages_between(all.lines, line, next)
   "sends {ids.map(id => printable(id)).join(" and ")} to"
+}
+
+pub fn cut_text(all: Logs, cut: Cut) -> Text {
+  "{label(all, cut.line)} ends with no newline, so {printable(cut.id)} may be cut short"
 }
 
 // Passes each warning about the merged logs to `warn`.

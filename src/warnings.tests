@@ -58,3 +58,28 @@ test "it's given just if the last byte is in a word that names an unquoted ident
   whole = each("recv=m ", "recv=m\r", "recv=m ok", "recv='m'", "send='x recv=m'", "recv=-", "recv=")
   expect run_logs(a, b + whole).stderr == ""
 }
+
+fn nudged(line: Str) -> Text {
+  "cause: warning: {line} was nudged by ten minutes or more, so check each log's time zone\n"
+}
+
+test "a zone's name isn't guessed at, but the nudge that it causes gets a warning" with scenarios {
+  expected = """
+      2027-01-06T11:00:00Z         a.log:1  CET send=q
+    | 2027-01-06T11:00:00Z +3599s  b.log:1  UTC recv=q
+
+    # 2 lines from 2 logs. 1 nudged forward.
+    {legend}
+
+    """
+
+  expect run_logs("2027-01-06 11:00:00 CET send=q\n", "2027-01-06 10:00:01 UTC recv=q\n")
+    == CommandResult { stdout: expected, stderr: nudged("b.log:1") }
+}
+
+test "each log gets that warning once, at its first nudge of 600 seconds or more" with scenarios {
+  // This clock goes back by itself, as a local one does in the fall.
+  a = "2027-01-06T10:10:00Z send=q\n2027-01-06T09:10:00Z\n2027-01-06T09:00:00Z\n"
+  b = "2027-01-06T10:00:00.000000001Z recv=q\n2027-01-06T10:00:00Z\n0000-01-01T00:00:00Z\n"
+  expect run_logs(a, b).stderr == nudged("a.log:2") + nudged("b.log:2")
+}

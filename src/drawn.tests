@@ -13,12 +13,18 @@ pub table Message | id: Str {
 type Messages = List<Message> where it.size <= 3
 type Second = Int where 0 <= it <= 3
 
-// Ways to write the minute that begins at 10:00 UTC.
-table Zone | minute: Str        | offset: Str {
-  utc      | "2027-01-06T10:00" | "Z"
-  unmarked | "2027-01-06 10:00" | ""
-  east     | "2027-01-06T15:30" | "+05:30"
-  west     | "2027-01-05T23:00" | "-1100"
+// With the seconds, these give nudges just under, at and over ten minutes.
+table Skew | minutes: Int {
+  on_time  | 0
+  ahead    | 10
+}
+
+// Ways to write 10:00 UTC.
+table Zone | hour: Str       | minute: Int | offset: Str {
+  utc      | "2027-01-06T10" | 0           | "Z"
+  unmarked | "2027-01-06 10" | 0           | ""
+  east     | "2027-01-06T15" | 30          | "+05:30"
+  west     | "2027-01-05T23" | 0           | "-1100"
 }
 
 table Fraction | written: Str  | nanos: Int {
@@ -39,6 +45,7 @@ table Padding | written: Str {
 
 pub data Stamp {
   padding: Padding = :clean,
+  skew: Skew = :on_time,
   second: Second = 0,
   fraction: Fraction = :whole,
   zone: Zone = :utc,
@@ -117,7 +124,7 @@ pub fn Options.arguments(self, steps: [Step]) -> Text {
   "{@order.written} --line {label(steps, chosen)}"
 }
 
-pub fn Stamp.nanos(self) -> Int { @second * 1_000_000_000 + @fraction.nanos }
+pub fn Stamp.nanos(self) -> Int { (@skew.minutes * 60 + @second) * 1_000_000_000 + @fraction.nanos }
 
 pub fn label(steps: [Step], at: Size) -> Text {
   above = steps[..at].filter(step => step.machine == steps[at].machine)
@@ -151,7 +158,8 @@ pub fn Step.last_bare_message(self) -> Message? {
 
 fn Stamp.written(self, allows_space: Bool) -> Text {
   space = if allows_space and @is_spaced() { " " } else { "" }
-  "{@padding.written}{@zone.minute}:0{@second}{@fraction.written}{space}{@zone.offset} "
+  minute = (@zone.minute + @skew.minutes).zero_pad(2)
+  "{@padding.written}{@zone.hour}:{minute}:0{@second}{@fraction.written}{space}{@zone.offset} "
 }
 
 pub fn log_of(steps: [Step], machine: Machine) -> Text {

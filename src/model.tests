@@ -5,6 +5,7 @@ import ./drawn { Machine, Message, Options, Stamp, Step, Steps, label, log_of }
 import ./main
 
 const nanos_per_second = 1_000_000_000
+const nanos_per_minute = 60 * nanos_per_second
 
 // The time on the line, or else on the nearest one above it in the same log.
 fn logged(steps: [Step], at: Size) -> Int? {
@@ -141,7 +142,8 @@ fn rows_of(steps: [Step], chosen: Size?) -> List<Row> {
       if leads[line][at] { relation = "after" }
     }
 
-    stamp = "2027-01-06T10:00:0{seconds_text(time, decimals)}Z"
+    minute = (time / nanos_per_minute).zero_pad(2)
+    stamp = "2027-01-06T10:{minute}:0{seconds_text(time % nanos_per_minute, decimals)}Z"
     nudge = if time == times[at] { "" } else { "+{seconds_text(time - times[at], decimals)}s" }
     Row { relation, time, stamp, nudge, label: label(steps, at) }
   })
@@ -227,8 +229,21 @@ fn word_warnings(steps: [Step]) -> List<Text> {
 
 // There's at most one of each kind for each log.
 fn log_warnings(steps: [Step]) -> List<Text> {
+  rows = rows_of(steps, none)
   var found = List<Text>()
   for machine in Machine.all {
+    for at, step in steps {
+      nudge = rows[at].time - (logged(steps, at) else panic("a log opens with a time"))
+      if step.machine == machine and nudge >= 10 * nanos_per_minute {
+        found.push(
+          "cause: warning: {label(steps, at)} was nudged by ten minutes or more, "
+            + "so check each log's time zone"
+        )
+
+        break
+      }
+    }
+
     own = steps.filter(step => step.machine == machine)
     if not own.is_empty() and own.all(step => step.sends.is_empty() and step.receives.is_empty()) {
       found.push(

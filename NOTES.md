@@ -18,10 +18,6 @@
 - **May one line log a request and its reply?** We take a line's receipts to come before its sends,
   so `send=q recv=r` is reported as a loop if r answers q. The alternative is to split the line into
   two events, in the order of its words.
-- **Should a time that we can't fully read be refused?** A zone's name, as in `12:00:00 CET`, or a
-  short ` +02` is left as text, and the time is taken as UTC. A later line in another format, such
-  as `[2027-01-06T12:00:00Z]`, takes the time above it. The marks stay right, but the times can be
-  hours out with no warning. Names like CST mean several zones, so they'd need an option for each log.
 
 ## Rules that must always hold
 1. A receipt never comes before its send, either in the listing or by its time.

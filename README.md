@@ -71,7 +71,8 @@ and 3 if the output couldn't be written. Loops, errors and warnings go to standa
 - Give one file for each machine, with its lines in the order that they happened. If a machine
   has several logs with no common order, give each as a file of its own.
 - A line starts with a time, such as `2027-01-06T10:00:00.250+01:00` or `2027-01-06 10:00:00,250`.
-  It's taken as UTC unless it has an offset. A zone's name, such as `CET`, isn't read.
+  It's taken as UTC unless it has an offset. A zone's name, such as `CET`, isn't read. As a hint, each
+  log's first line to be nudged by ten minutes or more gets a warning.
 - An offset may follow a space, as in `2027-01-06 10:00:00 +0100`, if it does on the log's first line.
 - A later line with no time, as in a stack trace, takes that of the line above. Blank lines are skipped.
 - The word `send=ID` is a send, and `recv=ID` is a receipt. Words end at whitespace. If your logs

@@ -124,7 +124,9 @@ pub fn Options.arguments(self, steps: [Step]) -> Text {
   "{@order.written} --line {label(steps, chosen)}"
 }
 
-pub fn Stamp.nanos(self) -> Int { (@skew.minutes * 60 + @second) * 1_000_000_000 + @fraction.nanos }
+pub fn Stamp.nanos(self) -> Int {
+  (@skew.minutes * 60 + @second) * 1_000_000_000 + @fraction.nanos
+}
 
 pub fn label(steps: [Step], at: Size) -> Text {
   above = steps[..at].filter(step => step.machine == steps[at].machine)

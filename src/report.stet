@@ -129,6 +129,9 @@ pub fn write_warnings(merged: Story, warn: fn(Str)) {
   }
 
   for doubt in merged.doubts { warn(doubt_text(all, doubt)) }
+  for line in warnings.first_large_nudges(all, merged.timeline.times) {
+    warn("{label(all, line)} was nudged by ten minutes or more, so check each log's time zone")
+  }
 }
 
 fn doubt_text(all: Logs, doubt: Doubt) -> Text {

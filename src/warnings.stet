@@ -1,5 +1,6 @@
 // Finds the logs that may give a wrong story, though nothing in them is contradictory.
 import ./logs { Line, Logs }
+import ./stamps { Time }
 
 spec fn is_silent(lines: [Line], machine: Int) -> Bool {
   (any line in lines { line.machine == machine }) and every line in lines {
@@ -31,4 +32,37 @@ pub fn silent_logs(all: Logs) -> List<Size> {
   }
 
   silent
+}
+
+// Ten minutes. Clocks that drift seldom differ by so much, but those in different zones do.
+const large_nudge = 600_000_000_000
+
+spec fn is_first_large_nudge(lines: [Line], times: [Time], index: Int) -> Bool {
+  0 <= index < min(lines.size, times.size)
+    and times[index] - lines[index].logged >= 600 * 1_000_000_000
+    and every earlier in 0..index {
+      if lines[earlier].machine == lines[index].machine {
+        times[earlier] - lines[earlier].logged < 600 * 1_000_000_000
+      }
+    }
+}
+
+// The first line of each log that was nudged so far as to suggest a wrong time zone.
+pub fn first_large_nudges(all: Logs, times: [Time]) -> List<Size> {
+  require times.size == all.lines.size
+  claim every index: Size {
+    result.has(index) == is_first_large_nudge(all.lines, times, index)
+  }
+
+  claim every at in 1..result.size { result[at - 1] < result[at] }
+
+  var found = List<Size>(), is_found = List.filled(all.names.size, false)
+  for index, line in all.lines {
+    if not is_found[line.machine] and times[index] - line.logged >= large_nudge {
+      is_found[line.machine] = true
+      found.push(index)
+    }
+  }
+
+  found
 }

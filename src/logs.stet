@@ -170,10 +170,10 @@ fn read_lines(machine: Size, contents: [u8], prefixes: Prefixes) -> List<Line> {
       else fail BadLine { number, fault: :no_first_time }
 
     text = stamped?.rest else raw.trim_end()
-    found = words.split(text, prefixes)
+    found = words.mentions(text, prefixes)
     sent = words.ids(found, :send)
     received = words.ids(found, :receipt)
-    unclosed_quotes = found.count(word => word.meaning is :unclosed)
+    unclosed_quotes = found.count(mention => mention.form is :unclosed)
     lines.push(Line { machine, number, logged, text, sent, received, unclosed_quotes })
   }
 
@@ -183,7 +183,8 @@ fn read_lines(machine: Size, contents: [u8], prefixes: Prefixes) -> List<Line> {
 // The unquoted identifier, if any, whose word has the log's last byte.
 fn final_id(contents: [u8], lines: [Line], prefixes: Prefixes) -> MessageId? {
   if (try contents.last()).is_space() { return none }
-  found = words.split((try lines.last()).text, prefixes)
-  :bare(_, id) = (try found.last()).meaning else return none
-  id
+  text = (try lines.last()).text
+  found = words.mentions(text, prefixes)
+  last = try found.last()
+  if last.end == text.size and last.form is :bare and last.names_message() { last.id } else { none }
 }

@@ -1,4 +1,4 @@
-// Splits a line's text into words, and says which message each one names.
+// Finds the words in a line's text that name messages.
 
 // An identifier stays as bytes. Repairing bad UTF-8 could make two different ones equal.
 pub type MessageId = List<u8>
@@ -7,65 +7,68 @@ pub type MessageId = List<u8>
 pub data Prefixes { send: Text = "send=", receive: Text = "recv=" }
 
 pub type Role = send | receipt
+pub type Form = bare | quoted | unclosed
 
-pub type Meaning = text | bare(Role, id: [u8]) | quoted(Role, id: [u8]) | unclosed
-
-// A word ends at whitespace, unless that's inside a quoted identifier.
-pub data Word { start: Size, end: Size, meaning: Meaning }
+// A word that has one of the prefixes. It ends at whitespace that isn't inside its identifier.
+pub data Mention { start: Size, end: Size, role: Role, form: Form, id: [u8] }
 
 const spaces = ascii_set_where(c => c.is_space())
 const openers = ascii_set(`([{"'`)
 const closers = ascii_set(`)]}"'.,;:`)
 
-pub fn split(text: [u8], prefixes: Prefixes) -> List<Word> {
-  var words = List<Word>(), start = text.skip(0, spaces)
+pub fn mentions(text: [u8], prefixes: Prefixes) -> List<Mention> {
+  var found = List<Mention>(), start = text.skip(0, spaces)
   while start < text.size {
-    word = read_word(text, start, prefixes)
-    start = text.skip(word.end, spaces)
-    words.push(word)
-  }
+    var end = word_end(text, start)
+    if find_prefix(text[start..end], prefixes) is some((role, size)) {
+      mention = read_mention(text, start, role, start + size)
+      end = mention.end
+      found.push(mention)
+    }
 
-  words
-}
-
-// The identifiers of the messages that these words send, or of those that they receive.
-pub fn ids(words: [Word], role: Role) -> List<MessageId> {
-  var found = List<MessageId>()
-  for word in words {
-    if word.meaning is :bare(own, id) | :quoted(own, id) and own == role { found.push(id) }
+    start = text.skip(end, spaces)
   }
 
   found
 }
 
-fn read_word(text: [u8], start: Size, prefixes: Prefixes) -> Word {
-  end = next_space(text, start)
-  (role, at) = find_prefix(text[..end], start, prefixes)
-    else return Word { start, end, meaning: :text }
+// One whose quote is never closed has an empty identifier.
+pub fn Mention.names_message(self) -> Bool { not @id.is_empty() and @id != "-" }
 
-  if at < end and text[at] is '"' | '\'' {
-    close = closing_quote(text, at) else return Word { start, end, meaning: :unclosed }
-    id = text[at + 1..close]
-    meaning: Meaning = if is_placeholder(id) { :text } else { :quoted(role, id) }
-    return Word { start, end: next_space(text, close), meaning }
+// The identifiers of the messages that are sent, or of those that are received.
+pub fn ids(found: [Mention], role: Role) -> List<MessageId> {
+  var named = List<MessageId>()
+  for mention in found {
+    if mention.role == role and mention.names_message() { named.push(mention.id) }
   }
 
-  id = text[at..end].trim_end_chars(closers)
-  Word { start, end, meaning: if is_placeholder(id) { :text } else { :bare(role, id) } }
+  named
 }
 
-fn next_space(text: [u8], from: Size) -> Size { from + text[from..].find_in_or_end(spaces) }
+fn word_end(text: [u8], from: Size) -> Size { from + text[from..].find_in_or_end(spaces) }
 
-// Which prefix the word at `start` has, and where that ends. A prefix may itself begin with an
-// opener, so it's looked for before each one is skipped.
-fn find_prefix(text: [u8], start: Size, prefixes: Prefixes) -> (Role, Size)? {
-  for at in start..text.size {
-    if text[at..].starts_with(prefixes.send) { return (:send, at + prefixes.send.size) }
-    if text[at..].starts_with(prefixes.receive) { return (:receipt, at + prefixes.receive.size) }
-    if not openers.has(text[at]) { break }
+// Which prefix the word has, and where that ends. A prefix may itself begin with an opener, so it's
+// looked for before each one is skipped.
+fn find_prefix(word: [u8], prefixes: Prefixes) -> (Role, Size)? {
+  for at in 0..word.size {
+    if word[at..].starts_with(prefixes.send) { return (:send, at + prefixes.send.size) }
+    if word[at..].starts_with(prefixes.receive) { return (:receipt, at + prefixes.receive.size) }
+    if not openers.has(word[at]) { break }
   }
 
   none
+}
+
+// Reads the rest of the word at `start`, whose prefix ends at `from`.
+fn read_mention(text: [u8], start: Size, role: Role, from: Size) -> Mention {
+  end = word_end(text, from)
+  if from == end or text[from] is not '"' | '\'' {
+    return Mention { start, end, role, form: :bare, id: text[from..end].trim_end_chars(closers) }
+  }
+
+  close = closing_quote(text, from)
+    else return Mention { start, end, role, form: :unclosed, id: "" }
+  Mention { start, end: word_end(text, close), role, form: :quoted, id: text[from + 1..close] }
 }
 
 fn closing_quote(text: [u8], open: Size) -> Size? {
@@ -75,5 +78,3 @@ fn closing_quote(text: [u8], open: Size) -> Size? {
 
   none
 }
-
-fn is_placeholder(id: [u8]) -> Bool { id.is_empty() or id == "-" }

@@ -1,5 +1,5 @@
 fn named(text: Str, role: Role, prefixes: Prefixes = Prefixes {}) -> List<Text> {
-  ids(split(text, prefixes), role).map(id => id.utf8_lossy())
+  ids(mentions(text, prefixes), role).map(id => id.utf8_lossy())
 }
 
 fn sent(text: Str) -> List<Text> { named(text, :send) }

@@ -60,17 +60,13 @@ spec fn has_first_rows(lines: [Line], rows: [List<u8>], count: Int) -> Bool {
     }
 }
 
-// `ids` has whatever follows the prefix in a word of the text, and nothing else.
-spec fn are_ids_in(text: [u8], prefix: Str, ids: [MessageId]) -> Bool {
-  every id: MessageId {
-    ids.has(id)
-      == (not id.is_empty() and any word in text.word_list() { word.strip_prefix(prefix) == id })
-  }
-}
-
 pub spec fn has_its_messages(line: Line, prefixes: Prefixes) -> Bool {
-  are_ids_in(line.text, prefixes.send, line.sent)
-    and are_ids_in(line.text, prefixes.receive, line.received)
+  any found: List<words.Mention> {
+    words.are_mentions_of(line.text, prefixes, found)
+      and words.are_ids_of(found, :send, line.sent)
+      and words.are_ids_of(found, :receipt, line.received)
+      and line.unclosed_quotes == found.count(mention => mention.form is :unclosed)
+  }
 }
 
 // Adds the log of one more machine.

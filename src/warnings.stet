@@ -19,7 +19,15 @@ pub fn silent_logs(all: Logs) -> List<Size> {
   if all.names.size < 2 { return [] }
 
   var has_lines = List.filled(all.names.size, false), has_messages = copy has_lines
-  for line in all.lines {
+  for index, line in all.lines {
+    invariant has_lines.size == all.names.size and has_messages.size == all.names.size
+    invariant every machine in 0..all.names.size {
+      has_lines[machine] == (any done in all.lines[..index] { done.machine == machine })
+        and has_messages[machine] == any done in all.lines[..index] {
+          done.machine == machine and not (done.sent.is_empty() and done.received.is_empty())
+        }
+    }
+
     has_lines[line.machine] = true
     if not line.sent.is_empty() or not line.received.is_empty() {
       has_messages[line.machine] = true
@@ -28,6 +36,10 @@ pub fn silent_logs(all: Logs) -> List<Size> {
 
   var silent = List<Size>()
   for machine in 0..all.names.size {
+    invariant every done: Size {
+      silent.has(done) == (done < machine and has_lines[done] and not has_messages[done])
+    }
+
     if has_lines[machine] and not has_messages[machine] { silent.push(machine) }
   }
 
@@ -58,6 +70,16 @@ pub fn first_large_nudges(all: Logs, times: [Time]) -> List<Size> {
 
   var found = List<Size>(), is_found = List.filled(all.names.size, false)
   for index, line in all.lines {
+    invariant is_found.size == all.names.size and every machine in 0..all.names.size {
+      is_found[machine] == any done in 0..index {
+        all.lines[done].machine == machine and times[done] - all.lines[done].logged >= large_nudge
+      }
+    }
+
+    invariant every done: Size {
+      found.has(done) == (done < index and is_first_large_nudge(all.lines, times, done))
+    }
+
     if not is_found[line.machine] and times[index] - line.logged >= large_nudge {
       is_found[line.machine] = true
       found.push(index)

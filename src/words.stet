@@ -1,4 +1,5 @@
 // Finds the words in a line's text that name messages.
+part grammar
 
 // An identifier stays as bytes. Repairing bad UTF-8 could make two different ones equal.
 pub type MessageId = List<u8>
@@ -17,8 +18,15 @@ const openers = ascii_set(`([{"'`)
 const closers = ascii_set(`)]}"'.,;:`)
 
 pub fn mentions(text: [u8], prefixes: Prefixes) -> List<Mention> {
+  claim are_mentions_of(text, prefixes, result)
+  claim never panics
+  claim terminates
+
   var found = List<Mention>(), start = text.skip(0, spaces)
   while start < text.size {
+    invariant start == text.size or starts_word(text, start)
+    invariant are_mentions_before(text, prefixes, found, start)
+
     var end = word_end(text, start)
     if find_prefix(text[start..end], prefixes) is some((role, size)) {
       mention = read_mention(text, start, role, start + size)
@@ -37,6 +45,8 @@ pub fn Mention.names_message(self) -> Bool { not @id.is_empty() and @id != "-" }
 
 // The identifiers of the messages that are sent, or of those that are received.
 pub fn ids(found: [Mention], role: Role) -> List<MessageId> {
+  claim are_ids_of(found, role, result)
+
   var named = List<MessageId>()
   for mention in found {
     if mention.role == role and mention.names_message() { named.push(mention.id) }
@@ -45,11 +55,21 @@ pub fn ids(found: [Mention], role: Role) -> List<MessageId> {
   named
 }
 
-fn word_end(text: [u8], from: Size) -> Size { from + text[from..].find_in_or_end(spaces) }
+fn word_end(text: [u8], from: Size) -> Size {
+  require from <= text.size
+  claim result == next_space(text, from)
+
+  from + text[from..].find_in_or_end(spaces)
+}
 
 // Which prefix the word has, and where that ends. A prefix may itself begin with an opener, so it's
 // looked for before each one is skipped.
 fn find_prefix(word: [u8], prefixes: Prefixes) -> (Role, Size)? {
+  claim match result {
+    some((role, end)) => is_first_prefix(word, prefixes, role, end)
+    none => has_no_prefix_before(word, prefixes, word.size)
+  }
+
   for at in 0..word.size {
     if word[at..].starts_with(prefixes.send) { return (:send, at + prefixes.send.size) }
     if word[at..].starts_with(prefixes.receive) { return (:receipt, at + prefixes.receive.size) }
@@ -61,6 +81,9 @@ fn find_prefix(word: [u8], prefixes: Prefixes) -> (Role, Size)? {
 
 // Reads the rest of the word at `start`, whose prefix ends at `from`.
 fn read_mention(text: [u8], start: Size, role: Role, from: Size) -> Mention {
+  require from <= text.size
+  claim result.start == start and result.role == role and is_read_from(text, from, result)
+
   end = word_end(text, from)
   if from == end or text[from] is not '"' | '\'' {
     return Mention { start, end, role, form: :bare, id: text[from..end].trim_end_chars(closers) }

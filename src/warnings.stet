@@ -20,7 +20,6 @@ pub fn silent_logs(all: Logs) -> List<Size> {
 
   var has_lines = List.filled(all.names.size, false), has_messages = copy has_lines
   for index, line in all.lines {
-    invariant has_lines.size == all.names.size and has_messages.size == all.names.size
     invariant every machine in 0..all.names.size {
       has_lines[machine] == (any done in all.lines[..index] { done.machine == machine })
         and has_messages[machine] == any done in all.lines[..index] {
@@ -74,10 +73,6 @@ pub fn first_large_nudges(all: Logs, times: [Time]) -> List<Size> {
       is_found[machine] == any done in 0..index {
         all.lines[done].machine == machine and times[done] - all.lines[done].logged >= large_nudge
       }
-    }
-
-    invariant every done: Size {
-      found.has(done) == (done < index and is_first_large_nudge(all.lines, times, done))
     }
 
     if not is_found[line.machine] and times[index] - line.logged >= large_nudge {

@@ -49,6 +49,7 @@ proof fn real_path_is_open(lines: [Line], moments: [Int], steps: [Int], from: In
     prove every at in 0..steps.size {
       not is_chained(lines, steps[at], from) and not is_chained(lines, to, steps[at])
     } by {
+      // Each step happened between the path's two ends.
       path_moves_forward(lines, moments, steps, 0, at)
       path_moves_forward(lines, moments, steps, at, steps.size - 1)
       chained_came_first(lines, moments, steps[at], from)

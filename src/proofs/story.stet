@@ -88,6 +88,7 @@ proof fn open_chains_are_reached(
       if is_open_chain(lines, chain.lines, line, chosen) { past[line] }
     }
   } by {
+    // The search goes back along the chain a step at a time, and nothing on it is barred.
     past_is_reached(lines, is_after, past, chain.lines, 0)
   }
 

@@ -38,3 +38,15 @@ yes '2027-01-06T10:00:00Z send=ping' | head -n 200000 > sender
 yes '2027-01-06T10:00:00Z recv=ping' | head -n 200000 > receiver
 "$PROGRAM" sender receiver --line receiver:200000 > out 2> err
 grep -qF '# uncertain: 199,999 lines' out
+
+# One line may have 200,000 quoted identifiers, or as many openers, and is still read in one pass.
+awk 'BEGIN {
+  printf "2027-01-06T10:00:05Z "
+  for (id = 0; id < 200000; id++) printf "("
+  for (id = 0; id < 200000; id++) printf "send=\"job %d\", ", id
+  print "send=\"open"
+}' > sender
+echo "2027-01-06T10:00:00Z recv='job 0' recv='job 199999'" > receiver
+"$PROGRAM" sender receiver > out 2> err
+grep -qF '+5s  receiver:1' out
+[ "$(cat err)" = 'cause: warning: sender:1 has an identifier with no closing quote, so it is ignored' ]

@@ -1,23 +1,7 @@
 # Notes
 
 ## Open questions
-- **What does a log look like?** SPEC.md gives no format. We take one file for each machine, with an
-  RFC 3339 time at the start of a line, and the words `send=ID` and `recv=ID` in its text.
-- **Which send does a receipt answer, if its identifier was sent more than once?** If one machine
-  sent it each time, as in a retry, only the first send surely came before the receipt. So we link
-  to that one, and warn. The receipt may then be listed above a later send, and `--line` calls the
-  pair `uncertain`. If two machines sent it, neither surely came first, so we refuse the logs.
-- **Must a receipt's time be later than its send's, or may it be the same?** We allow the same time,
-  since any gap would be invented. The receipt is still listed below the send.
-- **Should a reused identifier be matched in turn?** If `ping` is sent every second, each receipt is
-  still only placed after the first send, with a warning. Pairing the nth receipt with the nth send
-  would be tighter, but wrong whenever a message is lost or delivered twice.
-- **What if a log starts after a message's first send?** A receipt of the lost send is linked to the
-  retry, with no warning. That can give a wrong order or a false contradiction. The logs can't show
-  it, so the alternative is an option that names identifiers to ignore.
-- **May one line log a request and its reply?** We take a line's receipts to come before its sends,
-  so `send=q recv=r` is reported as a loop if r answers q. The alternative is to split the line into
-  two events, in the order of its words.
+None.
 
 ## Rules that must always hold
 1. A receipt never comes before its send, either in the listing or by its time.
@@ -36,8 +20,16 @@
    quoted or punctuated.
 10. A plain identifier, with none of those quotes, brackets, end marks or placeholders, is just
     what follows the prefix in its word.
+11. A warning never changes the timeline or the exit code.
 
 ## Other rules
+- A log has the format that README.md gives. A later line whose time is in another format, such as
+  `[2027-01-06T12:00:00Z]`, takes the time above it. Zones are never guessed.
+- A receipt is linked to the first logged send of its identifier, even if that's reused, as a `ping`
+  is, or the log was rotated after an earlier send. It may be listed above a later send, and `--line`
+  calls that pair `uncertain`.
+- A receipt may have the same time as its send, and is still listed below it.
+- A line is one moment, with its receipts before its sends. So `send=q recv=r` is a loop if r answers q.
 - A line with no known chain to or from the chosen one is `uncertain` if there'd be one with every
   send counted. A chain to the chosen line can't pass through what's `after` it, nor one from it
   through what's `before` it. The count of `uncertain` lines is left out when there are none.
@@ -62,6 +54,8 @@
   sends again.
 - The warning about an identifier that may be cut short comes first. It's the only one that's printed
   with a loop or a refusal for two senders, and none is printed with any other refusal.
-- A warning is about one word, so a line that repeats the word gets the warning again.
+- A warning of an open quote, a receipt with no send or a repeated send is about one word, so a line
+  that repeats the word gets it again.
+- An empty log counts toward the two that it takes to warn of a log that names no message.
 - Control characters other than tabs, and bytes that aren't UTF-8, are shown as U+FFFD in a log's text
   and its name.

@@ -94,16 +94,32 @@ and 3 if the output couldn't be written. Loops, errors and warnings go to standa
   as when a live log is copied. It's still linked, with a warning, which is printed even before a
   loop or a refusal for two senders.
 
-"Independent" means that these logs show no chain. A message that wasn't logged can't be seen.
-
 The logs are held in memory. A million short lines take about 2 seconds and 400 MB, or 3 seconds and
 500 MB with `--line`.
+
+## What it can't catch
+
+"Independent" means that these logs show no chain, so a message that wasn't logged can't be seen.
+These can give a wrong story too, and may get no warning:
+- Two identifiers in one word. `send=a,recv=b` sends `a,recv=b`, and `send="a",recv="b"` only sends `a`.
+- A prefix that follows anything else in its word, as in `call(send=m)`, JSON or color codes. If the
+  log names even one other message, it isn't warned of.
+- Unquoted identifiers that differ only after a space or in their end marks. `send=job 1` is linked
+  to `recv=job 2`, and `send=v1.` to `recv=v1`. Escaped quotes, as in `send=\"job 1\"`, don't quote.
+- Other placeholders, such as `null`, which are linked like any identifier.
+- A quote that's left open, if a later one on the line closes it. `send="a recv="b"` sends `a recv=`.
+- An identifier that was cut short anywhere but at the very end of its log.
+- A wrong zone that causes no nudge of ten minutes, as when a log that's read an hour late only
+  receives. Nor is a later line's time read if it's in another format. The marks stay right, but the
+  times may be hours out.
+- A log that was rotated between a send and its retry. The receipt is linked to the retry.
 
 ## What's proved, and what's tested
 
 These are proved of each log that's accepted:
 - Every line that isn't blank is kept once, in order, with its own line number.
-- A line's sends and receipts are just those that the words of its text name.
+- A line's sends and receipts are just those that the words of its text name, by the rules above for
+  quotes, brackets, end marks and placeholders. Each word whose quote is never closed is counted.
 - `--line` finds the line with the log's name and the number that were given, if there is one.
 
 These are proved of the merge, for any lines once they've been read:
@@ -117,8 +133,10 @@ These are proved of the merge, for any lines once they've been read:
 - The merge refuses an identifier if two machines send it, and never otherwise.
 - Logs that contradict each other get no timeline. Each step of a reported loop is a message or the
   order of one log, and the loop has at most two lines of each machine.
-- The warnings are for every receipt with no send, every later line that sends a message again, and
-  nothing else.
+- It finds every receipt with no send and every later line that sends a message again, for the
+  warnings, and mistakes nothing else for one.
+- The same holds for the logs that name no message, and for each log's first nudge of ten minutes or
+  more. Each is found once.
 - The merge finishes, and neither it nor the marking crashes, unless memory runs out.
 
 Those rules take a receipt to follow the first send. src/history.stet proves that this does no harm,
@@ -138,13 +156,18 @@ The proofs begin after a line's time is split from its text, and stop before any
 They take Stet's library to work as its authors say. These are only tested, by examples and by
 comparing the whole command's output with a slow model:
 - Splitting off and reading the times, and refusing a log that doesn't open with one.
+- Finding an identifier that may be cut short.
 - Just which lines a retry makes `uncertain`, beyond those that have to be.
 - Printing each row with its own time, nudge and marks, and the counts under the timeline.
-- The words of the warnings and refusals, the reason for each step of a loop, and the exit codes.
+- Printing the warnings, and that they leave the timeline alone.
+- The words of the refusals, the reason for each step of a loop, and the exit codes.
 
 The model draws up to 12 lines in three logs, given in any order, with or without `--line`. They
 have fractions, offsets with and without a space, stray bytes before a time, blank lines, lines with
-no time, and up to three sends and three receipts on a line.
+no time, clocks that are ten minutes apart, and last lines with no newline. A line has up to three
+sends and three receipts, which may be quoted or bracketed, and may end with placeholders or an open
+quote. Another test writes drawn identifiers with any punctuation and three pairs of prefixes, and
+expects to read just those back.
 
-Examples alone test `--send` and `--recv`, bad options, a log that's given twice, damaged times,
+Examples alone test the options `--send` and `--recv`, bad options, a log that's given twice, damaged times,
 control characters and lost output. A script runs a million lines through the built program.

@@ -1,7 +1,11 @@
 # Notes
 
 ## Open questions
-None.
+- May a JSON time have text after the match, if the pattern begins with `*`? The ticket says both
+  that a match anywhere counts and that the whole string must fit. For now the leftmost match may
+  start anywhere, but has to reach the string's end.
+- Should a pattern be able to match a `%`? For now one that starts no known code is refused, so that
+  `%f` or `%e` isn't silently taken for text.
 
 ## Rules that must always hold
 1. A receipt never comes before its send, either in the listing or by its time.
@@ -21,10 +25,14 @@ None.
 10. A plain identifier, with none of those quotes, brackets, end marks or placeholders, is just
     what follows the prefix in its word.
 11. A warning never changes the timeline or the exit code.
+12. The same events get the same times, nudges, order and marks, whichever format each log is in.
+13. `--time`, `--year`, `--zone` and `--json` change only how their own log is read. A log with none
+    of them is read in the usual form, and no slower for their being there.
 
 ## Other rules
-- A log has the format that README.md gives. A later line whose time is in another format, such as
-  `[2027-01-06T12:00:00Z]`, takes the time above it. Zones are never guessed.
+- A log has the usual format, or the one that its options describe, as README.md gives them. A later
+  line of text whose time is in another format takes the time above it. Formats, years and zones are
+  never guessed.
 - A receipt is linked to the first logged send of its identifier, even if that's reused, as a `ping`
   is, or the log was rotated after an earlier send. It may be listed above a later send, and `--line`
   calls that pair `uncertain`.
@@ -37,12 +45,27 @@ None.
   logs and the order of the arguments.
 - All times are shown with 0, 3, 6 or 9 decimals, whichever is the fewest that loses nothing. Digits
   after the ninth are dropped as a log is read.
-- A log is refused if its first line has no time, or if a line starts like a date and an hour but
-  isn't a valid time. So is a file that's given twice, by any name or link. A copy of a log counts
-  as another machine's.
-- An offset that follows a space has four digits, at most 14 hours, and 00, 30 or 45 minutes. Any
-  other word there is text.
-- Byte-order marks and zero bytes in front of a time are skipped, on any line.
+- A log is refused if its first line has no time, or if a line in the usual format starts like a date
+  and an hour but isn't a valid time. So is a file that's given twice, by any name or link. A copy of
+  a log counts as another machine's.
+- In every format, a real time is in the years 0 to 9999, and its offset is at most 23:59, as is
+  that of `--zone`.
+- In the usual form, an offset that follows a space has four digits, at most 14 hours, and 00, 30 or
+  45 minutes. Any other word there is text. A JSON time may have one even if the first line's doesn't.
+- Byte-order marks and zero bytes in front of a time are skipped, on any line, and so are those in
+  front of a JSON object. A row that shows the whole line still has them.
+- A pattern never gives back digits or a fraction to make the rest fit. A fraction has at least one
+  digit, `%s` and `%Q` have no sign, `%b` and `%z` mind their case, and two spaces match two or more.
+- The months that turn a year are those that are written, before any offset is applied.
+- A JSON time that's `null`, or anything else but a string or a number, refuses the log. So does one
+  with spaces around it that its pattern doesn't have. FIELD can't be empty.
+- Each string or number in a `send` or `recv` list names a message, whatever else is in the list.
+  A list or an object inside it is read like any other. The time's string is read for words too.
+- JSON is strict, so a line with `NaN`, text after its object or bytes that aren't UTF-8 is read as
+  text. An object may be indented, but an indented line that isn't one gets no warning.
+- An escape for half a surrogate pair is decoded to three bytes of its own, so that different
+  identifiers stay different.
+- `--json` is refused if `--send` and `--recv` would have the same field, as `id=` and `id:` do.
 - A leap second is read as the second after it, so the lines that follow may be nudged.
 - Identifiers are compared byte for byte.
 - A prefix may itself begin with a bracket or a quote. If a word then fits both prefixes, it has the

@@ -15,3 +15,12 @@ pub fn run_logs(a: Str, b: Str, options: Str = "") -> CommandResult {
 
   ran
 }
+
+pub fn refused(message: Str) -> CommandResult {
+  CommandResult { exit_code: 2, stderr: "cause: {message}\n" }
+}
+
+// The timeline, without the counts under it.
+pub fn rows(ran: CommandResult) -> List<Text> {
+  ran.stdout.cut_text("\n\n").0.lines().map(row => "{row}")
+}

@@ -1,4 +1,5 @@
 // Reads each machine's log into lines, with their times and the messages that they mention.
+import ./formats { Format }
 import ./stamps { Time }
 import ./words { MessageId, Prefixes }
 
@@ -70,7 +71,13 @@ pub spec fn has_its_messages(line: Line, prefixes: Prefixes) -> Bool {
 }
 
 // Adds the log of one more machine.
-pub fn Logs.add(edit self, name: Str, contents: [u8], prefixes: Prefixes = Prefixes {}) {
+pub fn Logs.add(
+  edit self,
+  name: Str,
+  contents: [u8],
+  prefixes: Prefixes = Prefixes {},
+  format: Format = Format {},
+) {
   claim if succeeds {
     @names.size == old @names.size + 1 and (old @lines).is_prefix_of(@lines)
   }
@@ -87,7 +94,7 @@ pub fn Logs.add(edit self, name: Str, contents: [u8], prefixes: Prefixes = Prefi
     every line in @lines[old @lines.size..] { has_its_messages(line, prefixes) }
   }
 
-  lines = read_lines(@names.size, contents, prefixes)
+  lines = read_lines(@names.size, contents, prefixes, format)
   if final_id(contents, lines, prefixes) is some(id) {
     @cuts.push(Cut { line: @lines.size + lines.size - 1, id })
   }
@@ -138,7 +145,7 @@ fn without_byte_order_mark(contents: [u8]) -> [u8] {
   contents.strip_prefix("\u{feff}") else contents
 }
 
-fn read_lines(machine: Size, contents: [u8], prefixes: Prefixes) -> List<Line> {
+fn read_lines(machine: Size, contents: [u8], prefixes: Prefixes, format: Format) -> List<Line> {
   claim if succeeds { are_lines_of(contents, machine, result) }
   claim if succeeds {
     every line in result { has_its_messages(line, prefixes) }
@@ -155,7 +162,7 @@ fn read_lines(machine: Size, contents: [u8], prefixes: Prefixes) -> List<Line> {
 
     // The first line decides, so that text such as "-1000 credits" can't move a time in other logs.
     if lines.is_empty() { has_spaced_offsets = stamps.has_spaced_offset(raw) }
-    stamped = stamps.read(raw.trim_end(), has_spaced_offsets) catch _ {
+    stamped = stamps.read(raw.trim_end(), has_spaced_offsets, format.zone) catch _ {
       fail BadLine { number, fault: :bad_time }
     }
 

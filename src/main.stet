@@ -1,6 +1,7 @@
 // The command. It reads the logs and prints the result, and is the only module that uses ports.
 import cli
 import io
+import ./formats { BadOption, Format, Given }
 import ./links { TwoSenders }
 import ./logs { BadLine, Logs }
 import ./order { Loop }
@@ -17,6 +18,7 @@ data Options {
   line: Text?,  // mark what could have influenced this line, and what was independent of it
   send: Prefix = "send=",  // how a word starts if it names a message that was sent
   recv: Prefix = "recv=",  // how a word starts if it names a message that was received
+  zone: List<Text>,  // the offset of one log's times that have none, such as +01:00
 }
   where not send.starts_with(recv) and not recv.starts_with(send),
     "neither of --send and --recv may start with the other"
@@ -25,7 +27,11 @@ type Files = List<cli.File> where it.size > 0
 type Prefix = Text where it.words().first() == it, "has to be one word"
 
 Options is cli.Cli {
-  files as "LOG", line as "-l --line LOG:NUMBER", send as "--send PREFIX", recv as "--recv PREFIX"
+  files as "LOG",
+  line as "-l --line LOG:NUMBER",
+  send as "--send PREFIX",
+  recv as "--recv PREFIX",
+  zone as "--zone LOG=OFFSET"
 }
 
 table Outcome   | exit_code: u8 {
@@ -57,12 +63,19 @@ fn refuse_repeats(files: [cli.File]) {
   }
 }
 
-fn read_logs(files: [cli.File], prefixes: Prefixes) -> Logs {
+fn Options.log_formats(self) -> List<Format> {
+  given = @zone.map(argument => Given { option: :zone, argument })
+  formats.of_logs(@files.map(file => "{file.text()}"), given) catch BadOption(bad) {
+    fail bad_input("--{bad.given.option.name} {bad.given.argument}: {bad.reason}")
+  }
+}
+
+fn read_logs(files: [cli.File], log_formats: [Format], prefixes: Prefixes) -> Logs {
   var all = Logs()
-  for file in files {
+  for log, file in files {
     name = file.text()
     contents = io.reader(file.path()).read_all() catch e { fail bad_input(e.unquoted()) }
-    all.add(name, contents, prefixes) catch BadLine(bad) {
+    all.add(name, contents, prefixes, log_formats[log]) catch BadLine(bad) {
       fail bad_input("{name}:{bad.number}: {bad.fault.message}")
     }
   }
@@ -87,7 +100,8 @@ fn warn(message: Str) { io.print_error("cause: warning: {message}") }
 
 fn run(options: Options) {
   refuse_repeats(options.files)
-  all = read_logs(options.files, Prefixes { send: options.send, receive: options.recv })
+  prefixes = Prefixes { send: options.send, receive: options.recv }
+  all = read_logs(options.files, options.log_formats(), prefixes)
   chosen = options.line.map(label => find_line(all, label))
 
   // These come before the merge, since they may explain why it fails.

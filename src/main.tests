@@ -1,5 +1,6 @@
 // These tests run the real main on a simulated machine.
 import server/scenarios { CommandResult, run_command, write_file }
+import ./commands { refused }
 
 const web = """
   2027-01-06T10:00:00.100Z send=q GET /cart
@@ -15,10 +16,6 @@ const db = """
 
 fn with_logs(scene: fn()) {
   scenarios.run(main, autostart: false, files: [("web", web), ("db", db)], scene)
-}
-
-fn refused(message: Str) -> CommandResult {
-  CommandResult { exit_code: 2, stderr: "cause: {message}\n" }
 }
 
 test "the timeline puts each receipt after its send" with scenarios {

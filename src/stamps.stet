@@ -9,12 +9,34 @@ pub type Time = i128 where -62_167_219_200_000_000_000 <= it < 253_402_300_800_0
 pub data Stamped { time: Time, rest: [u8] }
 pub data BadStamp {}
 
-// A line that starts like this, with any digit for each 0, is meant to have a timestamp.
+// An offset from UTC, as it's written after a time.
+pub type Zone { pub readonly written: Text }
+
+pub const utc = Zone { written: "Z" }
+
+pub fn Zone.parse(written: Str) -> Zone? {
+  if zone_size(written) != written.size { return none }
+  _ = parse("1970-01-01T00:00:00{written}") catch _ { return none }
+  Zone { written }
+}
+
+// The size of the Z, or of the offset like +0100 or -05:30, that the text starts with.
+pub fn zone_size(text: [u8]) -> Size? {
+  match try text.first() {
+    'Z' => 1
+    '+' | '-' if starts_like(text[1..], "0000") => 5
+    '+' | '-' if starts_like(text[1..], "00:00") => 6
+    else => none
+  }
+}
+
+// A line that starts like this is meant to have a timestamp.
 const opening = "0000-00-00T00:"
 
-fn has_opening(line: [u8]) -> Bool {
-  if line.size < opening.size { return false }
-  for at, wanted in opening.bytes {
+// Each 0 in the shape stands for any digit.
+fn starts_like(line: [u8], shape: Str) -> Bool {
+  if line.size < shape.size { return false }
+  for at, wanted in shape.bytes {
     fits = match wanted {
       '0' => line[at].is_digit()
       'T' => line[at] is 'T' | 't' | ' '
@@ -45,7 +67,7 @@ fn without_padding(line: [u8]) -> [u8] {
 
 fn Parts.of(padded: [u8]) -> Parts? {
   line = without_padding(padded)
-  if not has_opening(line) { return none }
+  if not starts_like(line, opening) { return none }
 
   // The search starts after the opening, which may have a space between the date and the time.
   end = opening.size + line[opening.size..].find_in_or_end(blanks)
@@ -73,19 +95,24 @@ pub fn has_spaced_offset(line: [u8]) -> Bool { Parts.of(line)?.spaced_offset() i
 
 // Splits a line into its time and the rest. It returns none if the line has no timestamp, and fails
 // if it has a damaged one, so that a typing mistake isn't taken for a line with no time.
-pub fn read(line: [u8], has_spaced_offsets: Bool = false) -> Stamped? {
+pub fn read(line: [u8], has_spaced_offsets: Bool = false, zone: Zone = utc) -> Stamped? {
   parts = try Parts.of(line)
   var stamp = (parts.stamp.utf8() else fail BadStamp {}).replace(",", "."), rest = parts.rest
   if has_spaced_offsets and parts.spaced_offset() is some(offset) {
     stamp.add(offset.utf8_lossy())
     rest = rest[offset.size..].trim()
   } else if not parts.has_zone() {
-    stamp.add("Z")
+    stamp.add(zone.written)
   }
 
+  Stamped { time: parse(stamp), rest }
+}
+
+// Reads a time like 2027-01-06T10:00:00.250+01:00, and fails if there's no such time.
+pub fn parse(stamp: Str) -> Time {
   parsed = time.Timestamp.parse(stamp) catch _ { fail BadStamp {} }
   (seconds, nanos) = parsed.to_parts()
-  Stamped { time: i128(seconds) * nanos_per_second + nanos, rest }
+  i128(seconds) * nanos_per_second + nanos
 }
 
 // How many digits follow the seconds. One precision serves a whole timeline, to line it up.

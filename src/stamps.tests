@@ -67,3 +67,9 @@ test "a gap is in seconds, however long it is" {
   expect Precision.milliseconds.gap_text(-5_000_000, 1_000_000_000) == "+1.005s"
   expect Precision.seconds.gap_text(0, time_of("9999-01-01T00:00:00Z")) == "+253370764800s"
 }
+
+test "a zone counts in deciding whether a time is real" {
+  zone = Zone.parse("+01:00") else panic("that's an offset")
+  expect read("2017-01-01 00:59:60", zone: zone)?.time == time_of("2017-01-01T00:00:00Z")
+  expect read(each("2016-12-31 23:59:60", "0000-01-01 00:00:00"), zone: zone) fails BadStamp {}
+}

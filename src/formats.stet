@@ -1,0 +1,56 @@
+// Works out each log's format from the options that describe it.
+import ./stamps { Zone }
+
+pub data Format { zone: Zone = stamps.utc }
+
+pub table Option | value: Str {
+  zone           | "OFFSET"
+}
+
+// One use of an option, whose argument should be LOG=VALUE.
+pub data Given { option: Option, argument: Text }
+
+pub data BadOption { given: Given, reason: Text }
+
+fn Given.refusal(self, reason: Str) -> BadOption { BadOption { given: self, reason } }
+
+// The format of each of the logs that have these names.
+pub fn of_logs(names: [Text], options: [Given]) -> List<Format> {
+  var own = List.filled(names.size, List<Given>())
+  for given in options {
+    log = find_log(names, given.argument)
+      else fail given.refusal("expected LOG={given.option.value}, for a log that was given")
+
+    if own[log].any(earlier => earlier.option == given.option) {
+      fail given.refusal("that option is given twice for {names[log]}")
+    }
+
+    own[log].push(given)
+  }
+
+  List.filled_by(names.size, log => Format.of(names[log], own[log]))
+}
+
+// A name and a value may each have an = of their own, so several names may fit. The longest wins.
+fn find_log(names: [Text], argument: Str) -> Size? {
+  var found: Size? = none
+  for log, name in names {
+    fits = argument.starts_with(name) and argument.get(name.size) == '='
+    if fits and not (found is some(best) and names[best].size >= name.size) { found = log }
+  }
+
+  found
+}
+
+fn Format.of(name: Str, own: [Given]) -> Format {
+  var format = Format {}
+  for given in own {
+    value = given.argument[name.size + 1..]
+    match given.option {
+      :zone => format.zone = Zone.parse(value)
+        else fail given.refusal("expected Z or an offset, such as +0100 or -05:30")
+    }
+  }
+
+  format
+}

@@ -1,0 +1,42 @@
+// The options that describe one log, as the whole command takes them.
+import server/scenarios { CommandResult }
+import ./commands { refused, rows, run_logs }
+
+test "an option is for the longest name that fits" {
+  names: List<Text> = each(["a", "a=b", "a=b=c"], ["a=b=c", "a=b", "a"])
+  expect find_log(names, each("a=b=", "a=b=c", "a=b=cd=e")) == 1
+  expect find_log(names, "a=b") == names.find("a")
+  expect find_log(names, each("", "a", "ab=c", "./a=b", "=b")) is none
+}
+
+test "--zone moves only its own log's times that have no offset, and isn't a nudge" with scenarios {
+  a = "2027-01-06 12:00:00 +0200 up\n2027-01-06 11:00:01 CET\n2027-01-06T10:00:02Z down\n"
+  zone = each("+0100", "+01:00")
+  expect rows(run_logs(a, "2027-01-06 10:00:03 idle\n", "--zone a.log={zone}")) == [
+    "  2027-01-06T10:00:00Z  a.log:1  up",
+    "| 2027-01-06T10:00:01Z  a.log:2  CET",
+    "| 2027-01-06T10:00:02Z  a.log:3  down",
+    "~ 2027-01-06T10:00:03Z  b.log:1  idle",
+  ]
+}
+
+test "a zone that isn't Z or a real offset is refused" with scenarios {
+  zone = each("", "z", "CET", "+01", "0100", "+1:00", "+01:000", "+2400", "-00:60", "Z1", "+-100")
+  expect run_logs("", "", "--zone a.log={zone}")
+    == refused("--zone a.log={zone}: expected Z or an offset, such as +0100 or -05:30")
+}
+
+test "an option for a log that wasn't given is refused" with scenarios {
+  option = each(Option.all)
+  given = "--{option.name} {each("c.log=Z", "./a.log=Z", "a.log", "Z")}"
+  expect run_logs("", "", given)
+    == refused("{given}: expected LOG={option.value}, for a log that was given")
+}
+
+test "an option may be given once for each log" with scenarios {
+  (option, value) = ("--zone", "Z")
+  once = "{option} a.log={value} {option} b.log={value}"
+  expect run_logs("", "", once).exit_code == 0
+  expect run_logs("", "", "{once} {option} a.log={value}")
+    == refused("{option} a.log={value}: that option is given twice for a.log")
+}

@@ -1,4 +1,4 @@
-// Runs the whole command on two logs, for the other tests.
+// Runs the whole command on some logs, for the other tests.
 import server/scenarios { CommandResult, run_command, write_file }
 import ./main
 
@@ -6,11 +6,15 @@ pub const legend =
   "# | must follow the row above.  ~ has no chain to the row above, and may have come first."
 
 pub fn run_logs(a: Str, b: Str, options: Str = "") -> CommandResult {
+  run_files([("a.log", a), ("b.log", b)], options)
+}
+
+// Each file is a name and its contents.
+pub fn run_files(files: [(Str, Str)], options: Str) -> CommandResult {
   var ran = CommandResult {}
   scenarios.run(main.main, autostart: false, () => {
-    write_file("a.log", a)
-    write_file("b.log", b)
-    ran = run_command("a.log b.log {options}")
+    for (name, contents) in files { write_file(name, contents) }
+    ran = run_command("{files.map(file => file.0).join(" ")} {options}")
   })
 
   ran

@@ -1,9 +1,11 @@
 // Works out each log's format from the options that describe it.
+import ./patterns { Pattern }
 import ./stamps { Zone }
 
-pub data Format { zone: Zone = stamps.utc }
+pub data Format { pattern: Pattern? = none, zone: Zone = stamps.utc }
 
 pub table Option | value: Str {
+  time           | "PATTERN"
   zone           | "OFFSET"
 }
 
@@ -47,9 +49,12 @@ fn Format.of(name: Str, own: [Given]) -> Format {
   for given in own {
     value = given.argument[name.size + 1..]
     match given.option {
+      :time => format.pattern = Pattern.parse(value) catch e { fail given.refusal(e.message) }
       :zone => format.zone = Zone.parse(value)
         else fail given.refusal("expected Z or an offset, such as +0100 or -05:30")
     }
+
+    if format.pattern?.needs_year() == true { fail given.refusal("the pattern has no year") }
   }
 
   format

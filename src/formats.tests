@@ -34,9 +34,14 @@ test "an option for a log that wasn't given is refused" with scenarios {
 }
 
 test "an option may be given once for each log" with scenarios {
-  (option, value) = ("--zone", "Z")
+  (option, value) = each(("--zone", "Z"), ("--time", "%s"))
   once = "{option} a.log={value} {option} b.log={value}"
   expect run_logs("", "", once).exit_code == 0
   expect run_logs("", "", "{once} {option} a.log={value}")
     == refused("{option} a.log={value}: that option is given twice for a.log")
+}
+
+test "a bad pattern is refused" with scenarios {
+  expect run_logs("", "", "--time a.log=%s.%f")
+    == refused("--time a.log=%s.%f: the codes are %Y, %m, %b, %d, %H, %M, %S, %z, %s and %Q")
 }

@@ -1,4 +1,5 @@
 // Reads each machine's log into lines, with their times and the messages that they mention.
+import ./clocks { LogClock }
 import ./formats { Format }
 import ./stamps { Time }
 import ./words { MessageId, Prefixes }
@@ -14,8 +15,8 @@ pub data Line {
 }
 
 pub table Fault | message: Str {
-  bad_time      | "the timestamp isn't a valid time, such as 2027-01-06T10:00:00.250Z"
-  no_first_time | "a log has to begin with a timestamp, such as 2027-01-06T10:00:00.250Z"
+  bad_time      | "the timestamp isn't a valid time"
+  no_first_time | "a log has to begin with a timestamp"
 }
 
 pub data BadLine { number: Size, fault: Fault }
@@ -153,18 +154,14 @@ fn read_lines(machine: Size, contents: [u8], prefixes: Prefixes, format: Format)
 
   spec rows = without_byte_order_mark(contents).parts('\n')
 
-  var lines = List<Line>(), number = 0, has_spaced_offsets = false
+  var lines = List<Line>(), number = 0, clock = LogClock(format)
   for raw in without_byte_order_mark(contents).split('\n') {
     invariant 0 <= number <= rows.size and _rest.remaining() == rows[number..]
 
     number += 1
     if raw.trim().is_empty() { continue }
 
-    // The first line decides, so that text such as "-1000 credits" can't move a time in other logs.
-    if lines.is_empty() { has_spaced_offsets = stamps.has_spaced_offset(raw) }
-    stamped = stamps.read(raw.trim_end(), has_spaced_offsets, format.zone) catch _ {
-      fail BadLine { number, fault: :bad_time }
-    }
+    stamped = clock.read_line(raw) catch _ { fail BadLine { number, fault: :bad_time } }
 
     // A line with no time, as in a stack trace, takes that of the line above. It stays a line of
     // its own, since joining the two could put its receipts ahead of that line's sends.

@@ -18,6 +18,7 @@ data Options {
   line: Text?,  // mark what could have influenced this line, and what was independent of it
   send: Prefix = "send=",  // how a word starts if it names a message that was sent
   recv: Prefix = "recv=",  // how a word starts if it names a message that was received
+  time: List<Text>,  // how one log writes its times, such as '*[%d/%b/%Y:%H:%M:%S %z]' or %s
   zone: List<Text>,  // the offset of one log's times that have none, such as +01:00
 }
   where not send.starts_with(recv) and not recv.starts_with(send),
@@ -31,6 +32,7 @@ Options is cli.Cli {
   line as "-l --line LOG:NUMBER",
   send as "--send PREFIX",
   recv as "--recv PREFIX",
+  time as "--time LOG=PATTERN",
   zone as "--zone LOG=OFFSET"
 }
 
@@ -64,7 +66,8 @@ fn refuse_repeats(files: [cli.File]) {
 }
 
 fn Options.log_formats(self) -> List<Format> {
-  given = @zone.map(argument => Given { option: :zone, argument })
+  given = @time.map(argument => Given { option: :time, argument })
+    + @zone.map(argument => Given { option: :zone, argument })
   formats.of_logs(@files.map(file => "{file.text()}"), given) catch BadOption(bad) {
     fail bad_input("--{bad.given.option.name} {bad.given.argument}: {bad.reason}")
   }
@@ -76,7 +79,7 @@ fn read_logs(files: [cli.File], log_formats: [Format], prefixes: Prefixes) -> Lo
     name = file.text()
     contents = io.reader(file.path()).read_all() catch e { fail bad_input(e.unquoted()) }
     all.add(name, contents, prefixes, log_formats[log]) catch BadLine(bad) {
-      fail bad_input("{name}:{bad.number}: {bad.fault.message}")
+      fail bad_input(report.bad_line_text(name, log_formats[log], bad))
     }
   }
 

@@ -17,7 +17,7 @@ table Code     | letter: u8 {
 
 type Piece = code(Code) | spaces(least: Int) | literal(u8)
 
-pub type Pattern { pub readonly is_anywhere: Bool, pieces: List<Piece> }
+pub type Pattern { pub readonly written: Text, pub readonly is_anywhere: Bool, pieces: List<Piece> }
 
 pub table BadPattern | message: Str {
   unknown_code       | "the codes are %Y, %m, %b, %d, %H, %M, %S, %z, %s and %Q"
@@ -35,7 +35,7 @@ pub fn Pattern.parse(written: Str) -> Pattern {
   }
 
   if not gives_one_time(pieces) { fail BadPattern.wrong_codes }
-  Pattern { is_anywhere: written.starts_with("*"), pieces }
+  Pattern { written, is_anywhere: written.starts_with("*"), pieces }
 }
 
 fn first_piece(written: [u8]) -> (Piece, Size) {

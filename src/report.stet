@@ -1,9 +1,10 @@
 // Words the timeline, and what's wrong or doubtful in the logs.
 import printf
 import unicode
+import ./formats { Format }
 import ./influence { Relation }
 import ./links { Doubt, TwoSenders }
-import ./logs { Cut, Logs }
+import ./logs { BadLine, Cut, Logs }
 import ./order { Loop }
 import ./stamps { Precision }
 import ./story { Story, is_chained }
@@ -108,6 +109,15 @@ fn reason(all: Logs, line: Size, next: Size) -> Text {
 
   ids = links.messages_between(all.lines, line, next)
   "sends {ids.map(id => printable(id)).join(" and ")} to"
+}
+
+pub fn bad_line_text(name: Str, format: Format, bad: BadLine) -> Text {
+  form = match format.pattern {
+    some(pattern) => " that fits {pattern.written}"
+    none => ", such as 2027-01-06T10:00:00.250Z"
+  }
+
+  "{name}:{bad.number}: {bad.fault.message}{form}"
 }
 
 pub fn cut_text(all: Logs, cut: Cut) -> Text {

@@ -56,7 +56,7 @@ const zone_starts = ascii_set("Zz+-")
 type Parts { stamp: [u8], rest: [u8] }
 
 // Joining two logs can leave a byte-order mark before a time, and a crash can leave zero bytes.
-fn without_padding(line: [u8]) -> [u8] {
+pub fn without_padding(line: [u8]) -> [u8] {
   var rest = line
   while (rest.strip_prefix("\u{0}") else rest.strip_prefix("\u{feff}")) is some(shorter) {
     rest = shorter
@@ -96,6 +96,8 @@ pub fn has_spaced_offset(line: [u8]) -> Bool { Parts.of(line)?.spaced_offset() i
 // Splits a line into its time and the rest. It returns none if the line has no timestamp, and fails
 // if it has a damaged one, so that a typing mistake isn't taken for a line with no time.
 pub fn read(line: [u8], has_spaced_offsets: Bool = false, zone: Zone = utc) -> Stamped? {
+  from line
+
   parts = try Parts.of(line)
   var stamp = (parts.stamp.utf8() else fail BadStamp {}).replace(",", "."), rest = parts.rest
   if has_spaced_offsets and parts.spaced_offset() is some(offset) {

@@ -1,0 +1,63 @@
+// Logs whose times are read by a pattern, as the whole command shows them.
+import server/scenarios { CommandResult }
+import ./commands { legend, refused, rows, run_files, run_logs }
+
+test "each log's times are read by its own pattern and zone" with scenarios {
+  web = "10.0.0.1 - - [06/Jan/2027:05:00:01 -0500] \"GET /cart\" send=q\n"
+  api = """
+    [2027/01/06 10:00:00,250] got recv=q
+      cached at [2027/01/06 12:00:00]
+    [2027/01/06 10:00:02]query send=s
+
+    """
+
+  db = "2027-01-06 11:00:03 CET begin recv=s\n2027-01-06T10:00:04Z commit\n"
+  options = "--time 'web.log=*[%d/%b/%Y:%H:%M:%S %z]' --zone web.log=+09:00 "
+    + "--time 'api.log=[%Y/%m/%d %H:%M:%S]' --zone db.log=+01:00"
+
+  expected = """
+      2027-01-06T10:00:01.000Z          web.log:1  {web.trim()}
+    | 2027-01-06T10:00:01.000Z +0.750s  api.log:1  got recv=q
+    | 2027-01-06T10:00:01.000Z +0.750s  api.log:2    cached at [2027/01/06 12:00:00]
+    | 2027-01-06T10:00:02.000Z          api.log:3  query send=s
+    | 2027-01-06T10:00:03.000Z          db.log:1   CET begin recv=s
+    | 2027-01-06T10:00:04.000Z          db.log:2   commit
+
+    # 6 lines from 3 logs. 2 nudged forward.
+    {legend}
+
+    """
+
+  expect run_files([("web.log", web), ("api.log", api), ("db.log", db)], options)
+    == CommandResult { stdout: expected }
+}
+
+test "a pattern replaces the usual form, and a zone never moves a count from 1970" with scenarios {
+  (pattern, time) = each(("%s", "1799229601"), ("%Q", "1799229601000"))
+  ran = run_logs("{time} up\n", "", "--time a.log={pattern} --zone a.log=+01:00")
+  expect rows(ran) == ["  2027-01-06T10:00:01Z  a.log:1  up"]
+
+  usual = run_logs("t={time}\n2027-02-30T10:00:09Z\n", "", "--time a.log=t={pattern}")
+  expect rows(usual)[1] == "| 2027-01-06T10:00:01Z  a.log:2  2027-02-30T10:00:09Z"
+}
+
+test "a pattern matches after stray bytes, and its last space may end the line" with scenarios {
+  expect rows(run_logs("1 up \r\n\u{0}\u{feff}2 \r\n3\r\n", "", "--time 'a.log=%s '")) == [
+    "  1970-01-01T00:00:01Z  a.log:1  up",
+    "| 1970-01-01T00:00:02Z  a.log:2",
+    "| 1970-01-01T00:00:02Z  a.log:3  3",
+  ]
+}
+
+test "a log is refused for a match that's no real time, or a first line with none" with scenarios {
+  expect run_logs("1 up\n\n1799229601000 down\n", "", "--time a.log=%s")
+    == refused("a.log:3: the timestamp isn't a valid time that fits %s")
+
+  expect run_logs("\nup 1\n", "", "--time a.log=%s")
+    == refused("a.log:2: a log has to begin with a timestamp that fits %s")
+}
+
+test "an identifier may be cut short under a pattern too" with scenarios {
+  expect run_logs("1 send=m", "", "--time 'a.log={each("%s", "*%s")}'").stderr
+    == "cause: warning: a.log:1 ends with no newline, so m may be cut short\n"
+}

@@ -61,3 +61,60 @@ test "an identifier may be cut short under a pattern too" with scenarios {
   expect run_logs("1 send=m", "", "--time 'a.log={each("%s", "*%s")}'").stderr
     == "cause: warning: a.log:1 ends with no newline, so m may be cut short\n"
 }
+
+const syslog = "--time 'a.log=%b %d %H:%M:%S'"
+
+test "the year turns with January, and turns back if the clock does" with scenarios {
+  a = """
+    Dec 31 23:59:58 gw job: start
+    Jan  1 00:00:01 gw job: send=m
+    Dec 31 23:59:59 gw ntpd: stepped back
+    Jan  1 00:00:05 gw job: recv=r
+
+    """
+
+  expected = """
+      2026-12-31T22:59:58Z      a.log:1  gw job: start
+    | 2026-12-31T23:00:01Z      a.log:2  gw job: send=m
+    | 2026-12-31T23:00:01Z +2s  a.log:3  gw ntpd: stepped back
+    ~ 2026-12-31T23:00:03Z      b.log:1  recv=m send=r
+    | 2026-12-31T23:00:05Z      a.log:4  gw job: recv=r
+
+    # 5 lines from 2 logs. 1 nudged forward.
+    {legend}
+
+    """
+
+  options = "{syslog} --year a.log=2026 --zone a.log=+0100"
+  expect run_logs(a, "2026-12-31T23:00:03Z recv=m send=r\n", options)
+    == CommandResult { stdout: expected }
+}
+
+test "no other change of month turns it, and a line with no time is passed over" {
+  months = ["Nov", "Jan", "Feb", "Dec", "???", "Jan", "Jun", "Dec", "Feb", "Dec", "Jan"]
+  a = months.map(month => "{month} 1 00:00:00\n").join("")
+  var clock = LogClock(Format { pattern: patterns.Pattern.parse("%b %d %H:%M:%S"), year: 2020 })
+  var years = List<Text>()
+  for line in a.lines() {
+    if clock.read_line(line) is some(stamped) {
+      years.push(stamps.Precision.seconds.time_text(stamped.time)[2..4])
+    }
+  }
+
+  expect years.join(" ") == "20 20 20 20 21 21 21 21 21 22"
+}
+
+test "a date has to be real in the year that it falls in" with scenarios {
+  (a, year) = each(
+    ("Feb 28 23:59:59 gw up\nFeb 29 00:00:01 gw down\n", "2027"),
+    ("Dec 31 23:59:59\nJan  1 00:00:00\n", "9999"),
+    ("Jan  1 00:00:00\nDec 31 23:59:59\n", "0000"),
+  )
+
+  expect run_logs(a, "", "{syslog} --year a.log={year}")
+    == refused("a.log:2: the timestamp isn't a valid time that fits %b %d %H:%M:%S")
+
+  leap = "Dec 31 00:00:00\nJan 31 00:00:00\nFeb 29 00:00:00\n"
+  expect rows(run_logs(leap, "", "{syslog} --year a.log=2027"))[2]
+    == "| 2028-02-29T00:00:00Z  a.log:3"
+}

@@ -2,10 +2,15 @@
 import ./patterns { Pattern }
 import ./stamps { Zone }
 
-pub data Format { pattern: Pattern? = none, zone: Zone = stamps.utc }
+pub data Format {
+  pattern: Pattern? = none,
+  year: Int? = none,  // That of the first line, if the pattern needs one.
+  zone: Zone = stamps.utc,
+}
 
 pub table Option | value: Str {
   time           | "PATTERN"
+  year           | "YYYY"
   zone           | "OFFSET"
 }
 
@@ -50,12 +55,26 @@ fn Format.of(name: Str, own: [Given]) -> Format {
     value = given.argument[name.size + 1..]
     match given.option {
       :time => format.pattern = Pattern.parse(value) catch e { fail given.refusal(e.message) }
+      :year => format.year = parse_year(value) else fail given.refusal("expected four digits")
       :zone => format.zone = Zone.parse(value)
         else fail given.refusal("expected Z or an offset, such as +0100 or -05:30")
     }
+  }
 
-    if format.pattern?.needs_year() == true { fail given.refusal("the pattern has no year") }
+  needs_year = format.pattern?.needs_year() == true
+  for given in own {
+    if given.option is :time and needs_year and format.year is none {
+      fail given.refusal("the pattern has no year, so --year {name}=YYYY is required")
+    }
+
+    if given.option is :year and not needs_year {
+      fail given.refusal("that's only for a --time pattern that has a month but no year")
+    }
   }
 
   format
+}
+
+fn parse_year(value: Str) -> Int? {
+  if value.size == 4 { value.parse_digits(10) } else { none }
 }

@@ -45,3 +45,27 @@ test "a bad pattern is refused" with scenarios {
   expect run_logs("", "", "--time a.log=%s.%f")
     == refused("--time a.log=%s.%f: the codes are %Y, %m, %b, %d, %H, %M, %S, %z, %s and %Q")
 }
+
+const syslog = "--time 'a.log=%b %d %H:%M:%S'"
+
+test "--year is required if the pattern has a month but no year" with scenarios {
+  for_other = each("", "--time 'b.log=%m%d %H%M%S' --year b.log=2027")
+  expect run_logs("Jan  6 10:00:00 gw up\n", "", "{syslog} {for_other}") == refused(
+    "--time a.log=%b %d %H:%M:%S: the pattern has no year, so --year a.log=YYYY is required"
+  )
+}
+
+test "it's refused otherwise" with scenarios {
+  time = each("", "--time a.log=%s", "--time a.log=%Y%m%d%H%M%S")
+  expect run_logs("", "", "--year a.log=2027 {time}")
+    == refused("--year a.log=2027: that's only for a --time pattern that has a month but no year")
+}
+
+test "a year has four digits, and is given once" with scenarios {
+  year = each("", "27", "02027", "+027", "20x7")
+  expect run_logs("", "", "{syslog} --year a.log={year}")
+    == refused("--year a.log={year}: expected four digits")
+
+  expect run_logs("", "", "--year a.log=2026 {syslog} --year a.log=2027")
+    == refused("--year a.log=2027: that option is given twice for a.log")
+}

@@ -19,6 +19,7 @@ data Options {
   send: Prefix = "send=",  // how a word starts if it names a message that was sent
   recv: Prefix = "recv=",  // how a word starts if it names a message that was received
   time: List<Text>,  // how one log writes its times, such as '*[%d/%b/%Y:%H:%M:%S %z]' or %s
+  year: List<Text>,  // the year of one log's first line, if its pattern has a month but no year
   zone: List<Text>,  // the offset of one log's times that have none, such as +01:00
 }
   where not send.starts_with(recv) and not recv.starts_with(send),
@@ -33,6 +34,7 @@ Options is cli.Cli {
   send as "--send PREFIX",
   recv as "--recv PREFIX",
   time as "--time LOG=PATTERN",
+  year as "--year LOG=YYYY",
   zone as "--zone LOG=OFFSET"
 }
 
@@ -67,6 +69,7 @@ fn refuse_repeats(files: [cli.File]) {
 
 fn Options.log_formats(self) -> List<Format> {
   given = @time.map(argument => Given { option: :time, argument })
+    + @year.map(argument => Given { option: :year, argument })
     + @zone.map(argument => Given { option: :zone, argument })
   formats.of_logs(@files.map(file => "{file.text()}"), given) catch BadOption(bad) {
     fail bad_input("--{bad.given.option.name} {bad.given.argument}: {bad.reason}")

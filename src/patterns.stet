@@ -67,7 +67,7 @@ pub fn Pattern.needs_year(self) -> Bool {
 pub type Match {
   pub readonly end: Size,
   year: Int? = none,
-  month: Int = 0,
+  pub readonly month: Int = 0,
   day: Int = 0,
   hour: Int = 0,
   minute: Int = 0,
@@ -81,6 +81,8 @@ pub type Match {
 type Epoch { digits: [u8], unit: Int }
 
 pub fn Pattern.find(self, text: [u8]) -> Match? {
+  from text
+
   if not @is_anywhere { return @match_at(text, 0) }
   for start in 0..text.size {
     if start > 0 and @pieces[0].takes_run_of(text[start - 1]) { continue }
@@ -101,6 +103,8 @@ fn Piece.takes_run_of(self, byte: u8) -> Bool {
 }
 
 fn Pattern.match_at(self, text: [u8], start: Size) -> Match? {
+  from text
+
   var found = Match { end: start }
   for piece in @pieces {
     rest = text[found.end..]
@@ -156,8 +160,9 @@ fn Code.size_in(self, text: [u8]) -> Size? {
   if 0 < size <= text.size { size } else { none }
 }
 
-// A date is rewritten in the usual form, so that every format agrees on which times are real.
-pub fn Match.time(self, zone: Zone) -> Time {
+// The zone and the year are for a match that lacks its own. A date is rewritten in the usual form,
+// so that every format agrees on which times are real.
+pub fn Match.time(self, zone: Zone, log_year: Int? = none) -> Time {
   nanos = @fraction.first_items(9).utf8_lossy().pad_end(9, '0')
   if @epoch is some(epoch) {
     units = epoch.digits.parse_digits(10) else fail BadStamp {}
@@ -165,7 +170,7 @@ pub fn Match.time(self, zone: Zone) -> Time {
     return Time.of(i128(units) * epoch.unit + fraction) else fail BadStamp {}
   }
 
-  year = @year else panic("a pattern with a month has a year")
+  year = @year else log_year else panic("a pattern that needs a year is given one")
   offset = (@zone else zone.written.bytes).utf8_lossy()
   date = "{year.zero_pad(4)}-{@month.zero_pad(2)}-{@day.zero_pad(2)}"
   stamps.parse(

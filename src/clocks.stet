@@ -1,11 +1,12 @@
 // Reads the times of one log, a line at a time, in that log's format.
 import ./formats { Format }
+import ./objects { Value }
 import ./patterns { Match }
-import ./stamps { Stamped, Time }
+import ./stamps { BadStamp, Stamped, Time }
 
 // It remembers what the lines so far say about how to read the next.
 pub type LogClock {
-  format: Format,
+  pub readonly format: Format,
   has_spaced_offsets: Bool? = none,
   last_month: YearMonth? = none,
 }
@@ -27,6 +28,17 @@ pub fn LogClock.read_line(edit self, line: [u8]) -> Stamped? {
   found = try pattern.find(unpadded)
   rest = if pattern.is_anywhere { line.trim_end() } else { unpadded[found.end..].trim() }
   Stamped { time: @time_of(found), rest }
+}
+
+// The time of the JSON object that has these values. It returns none if the object lacks the field,
+// and fails unless the whole of the field is a real time.
+pub fn LogClock.read_object(edit self, values: [Value]) -> Time? {
+  name = try @format.time_field
+  text = (try values.first_where(value => value.is_top and value.is_in(name))).text
+  pattern = @format.pattern else return stamps.read_whole(text, @format.zone)
+  found = pattern.find(text) else fail BadStamp {}
+  if found.end < text.size { fail BadStamp {} }
+  @time_of(found)
 }
 
 fn LogClock.time_of(edit self, found: Match) -> Time {

@@ -6,12 +6,14 @@ pub data Format {
   pattern: Pattern? = none,
   year: Int? = none,  // That of the first line, if the pattern needs one.
   zone: Zone = stamps.utc,
+  time_field: Text? = none,  // A log has one if its lines are JSON objects.
 }
 
 pub table Option | value: Str {
   time           | "PATTERN"
   year           | "YYYY"
   zone           | "OFFSET"
+  json           | "FIELD"
 }
 
 // One use of an option, whose argument should be LOG=VALUE.
@@ -58,6 +60,8 @@ fn Format.of(name: Str, own: [Given]) -> Format {
       :year => format.year = parse_year(value) else fail given.refusal("expected four digits")
       :zone => format.zone = Zone.parse(value)
         else fail given.refusal("expected Z or an offset, such as +0100 or -05:30")
+      :json if value.is_empty() => fail given.refusal("expected a field's name")
+      :json => format.time_field = value
     }
   }
 

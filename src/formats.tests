@@ -34,7 +34,7 @@ test "an option for a log that wasn't given is refused" with scenarios {
 }
 
 test "an option may be given once for each log" with scenarios {
-  (option, value) = each(("--zone", "Z"), ("--time", "%s"))
+  (option, value) = each(("--zone", "Z"), ("--time", "%s"), ("--json", "t"))
   once = "{option} a.log={value} {option} b.log={value}"
   expect run_logs("", "", once).exit_code == 0
   expect run_logs("", "", "{once} {option} a.log={value}")

@@ -1,6 +1,8 @@
 // Reads each machine's log into lines, with their times and the messages that they mention.
 import ./clocks { LogClock }
+import ./fields
 import ./formats { Format }
+import ./objects
 import ./stamps { Time }
 import ./words { MessageId, Prefixes }
 
@@ -8,11 +10,15 @@ pub data Line {
   machine: Size,  // The position of its log in `Logs.names`.
   number: Size,   // Counted from 1, as an editor does.
   logged: Time,
+  shape: Shape,
   text: List<u8>,
   sent: List<MessageId>,
   received: List<MessageId>,
   unclosed_quotes: Size,  // How many of its words were ignored for having one.
 }
+
+// Only a JSON log has objects. A broken one starts with a brace, and is read as text.
+pub type Shape = text | object | broken_object
 
 pub table Fault | message: Str {
   bad_time      | "the timestamp isn't a valid time"
@@ -161,29 +167,58 @@ fn read_lines(machine: Size, contents: [u8], prefixes: Prefixes, format: Format)
     number += 1
     if raw.trim().is_empty() { continue }
 
-    stamped = clock.read_line(raw) catch _ { fail BadLine { number, fault: :bad_time } }
-
-    // A line with no time, as in a stack trace, takes that of the line above. It stays a line of
-    // its own, since joining the two could put its receipts ahead of that line's sends.
-    logged = stamped?.time
-      else lines.last()?.logged
-      else fail BadLine { number, fault: :no_first_time }
-
-    text = stamped?.rest else raw.trim_end()
-    found = words.mentions(text, prefixes)
-    sent = words.ids(found, :send)
-    received = words.ids(found, :receipt)
-    unclosed_quotes = found.count(mention => mention.form is :unclosed)
-    lines.push(Line { machine, number, logged, text, sent, received, unclosed_quotes })
+    lines.push(read_line(machine, number, raw, lines.last()?.logged, prefixes, edit clock))
   }
 
   lines
 }
 
+fn read_line(
+  machine: Size,
+  number: Size,
+  raw: [u8],
+  above: Time?,
+  prefixes: Prefixes,
+  edit clock: LogClock,
+) -> Line {
+  is_json = clock.format.time_field is not none
+  values = if is_json { objects.values_of(stamps.without_padding(raw)) } else { none }
+  var text = raw.trim_end(), time: Time? = none, shape = Shape.text
+  {
+    if values is some(all) {
+      shape = :object
+      time = clock.read_object(all)
+    } else if is_json {
+      if stamps.without_padding(raw).starts_with("\{") { shape = :broken_object }
+    } else if clock.read_line(raw) is some(stamped) {
+      time = stamped.time
+      text = stamped.rest
+    }
+  } catch _ {
+    fail BadLine { number, fault: :bad_time }
+  }
+
+  // A line with no time, as in a stack trace, takes that of the line above. It stays a line of
+  // its own, since joining the two could put its receipts ahead of that line's sends.
+  logged = time else above else fail BadLine { number, fault: :no_first_time }
+
+  found = if values is some(all) {
+    fields.mentions(all, prefixes)
+  } else {
+    words.mentions(text, prefixes)
+  }
+
+  sent = words.ids(found, :send)
+  received = words.ids(found, :receipt)
+  unclosed_quotes = found.count(mention => mention.form is :unclosed)
+  Line { machine, number, logged, shape, text, sent, received, unclosed_quotes }
+}
+
 // The unquoted identifier, if any, whose word has the log's last byte.
 fn final_id(contents: [u8], lines: [Line], prefixes: Prefixes) -> MessageId? {
   if (try contents.last()).is_space() { return none }
-  text = (try lines.last()).text
+  Line { text, shape, .. } = try lines.last()
+  if shape is :object { return none }
   found = words.mentions(text, prefixes)
   last = try found.last()
   if last.end == text.size and last.form is :bare and last.names_message() { last.id } else { none }

@@ -1,6 +1,7 @@
 // The command. It reads the logs and prints the result, and is the only module that uses ports.
 import cli
 import io
+import ./fields
 import ./formats { BadOption, Format, Given }
 import ./links { TwoSenders }
 import ./logs { BadLine, Logs }
@@ -21,9 +22,12 @@ data Options {
   time: List<Text>,  // how one log writes its times, such as '*[%d/%b/%Y:%H:%M:%S %z]' or %s
   year: List<Text>,  // the year of one log's first line, if its pattern has a month but no year
   zone: List<Text>,  // the offset of one log's times that have none, such as +01:00
+  json: List<Text>,  // read one log's lines as JSON objects, which have their time in FIELD
 }
   where not send.starts_with(recv) and not recv.starts_with(send),
-    "neither of --send and --recv may start with the other"
+    "neither of --send and --recv may start with the other",
+    json.is_empty() or fields.name_for(send) != fields.name_for(recv),
+    "--json needs --send and --recv to name different fields"
 
 type Files = List<cli.File> where it.size > 0
 type Prefix = Text where it.words().first() == it, "has to be one word"
@@ -35,7 +39,8 @@ Options is cli.Cli {
   recv as "--recv PREFIX",
   time as "--time LOG=PATTERN",
   year as "--year LOG=YYYY",
-  zone as "--zone LOG=OFFSET"
+  zone as "--zone LOG=OFFSET",
+  json as "--json LOG=FIELD"
 }
 
 table Outcome   | exit_code: u8 {
@@ -71,6 +76,7 @@ fn Options.log_formats(self) -> List<Format> {
   given = @time.map(argument => Given { option: :time, argument })
     + @year.map(argument => Given { option: :year, argument })
     + @zone.map(argument => Given { option: :zone, argument })
+    + @json.map(argument => Given { option: :json, argument })
   formats.of_logs(@files.map(file => "{file.text()}"), given) catch BadOption(bad) {
     fail bad_input("--{bad.given.option.name} {bad.given.argument}: {bad.reason}")
   }

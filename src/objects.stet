@@ -12,8 +12,10 @@ pub data Value {
   field: Name?,  // The field that has this as its value, or as an item of its list.
   is_top: Bool,  // Whether it's the value of one of the outermost object's fields.
   kind: Kind,
-  text: List<u8>,  // A string is decoded, and a number is as it was written.
+  text: List<u8>,  // A string is decoded, a number is as written, and the rest have none.
 }
+
+pub fn Value.is_in(self, name: [u8]) -> Bool { @field is some(own) and own[..] == name }
 
 // All the items of a list share one.
 pub type Name = Frozen<List<u8>>

@@ -117,7 +117,8 @@ pub fn bad_line_text(name: Str, format: Format, bad: BadLine) -> Text {
     none => ", such as 2027-01-06T10:00:00.250Z"
   }
 
-  "{name}:{bad.number}: {bad.fault.message}{form}"
+  place = format.time_field.map(field => ", in the JSON field {field}") else ""
+  "{name}:{bad.number}: {bad.fault.message}{form}{place}"
 }
 
 pub fn cut_text(all: Logs, cut: Cut) -> Text {
@@ -128,6 +129,10 @@ pub fn cut_text(all: Logs, cut: Cut) -> Text {
 pub fn write_warnings(merged: Story, warn: fn(Str)) {
   all = merged.logs
   for index, line in all.lines {
+    if line.shape is :broken_object {
+      warn("{label(all, index)} is not valid JSON, so it is read as text")
+    }
+
     for _ in 0..line.unclosed_quotes {
       warn("{label(all, index)} has an identifier with no closing quote, so it is ignored")
     }

@@ -110,6 +110,13 @@ pub fn read(line: [u8], has_spaced_offsets: Bool = false, zone: Zone = utc) -> S
   Stamped { time: parse(stamp), rest }
 }
 
+// Reads a timestamp that has nothing around it, so an offset after a space can't be anything else.
+pub fn read_whole(text: [u8], zone: Zone) -> Time {
+  stamped = read(text, true, zone) else fail BadStamp {}
+  is_whole = stamped.rest.is_empty() and without_padding(text).trim_end() == text
+  if is_whole { stamped.time } else { fail BadStamp {} }
+}
+
 // Reads a time like 2027-01-06T10:00:00.250+01:00, and fails if there's no such time.
 pub fn parse(stamp: Str) -> Time {
   parsed = time.Timestamp.parse(stamp) catch _ { fail BadStamp {} }

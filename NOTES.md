@@ -53,7 +53,8 @@
 - In the usual form, an offset that follows a space has four digits, at most 14 hours, and 00, 30 or
   45 minutes. Any other word there is text. A JSON time may have one even if the first line's doesn't.
 - Byte-order marks and zero bytes in front of a time are skipped, on any line, and so are those in
-  front of a JSON object. A row that shows the whole line still has them.
+  front of a JSON object. A row that shows the whole line still has them, except for a mark that
+  opens the file.
 - A pattern never gives back digits or a fraction to make the rest fit. A fraction has at least one
   digit, `%s` and `%Q` have no sign, `%b` and `%z` mind their case, and two spaces match two or more.
 - The months that turn a year are those that are written, before any offset is applied.

@@ -1,4 +1,5 @@
 // The logs and options that are drawn for the slow model, and how they're written down.
+import json
 
 // There are few of each, so that times tie and messages cross.
 pub type Machine = a | b | c
@@ -113,15 +114,45 @@ pub table LogOrder | written: Str {
   cba              | "c b a"
 }
 
-pub data Options { order: LogOrder, choice: u8? }
+// The formats that a log may be in, and the value of each option that describes one.
+pub table Format | time: Str                 | year: Str | zone: Str | field: Str {
+  usual          | ""                        | ""        | ""        | ""
+  local          | ""                        | ""        | "+05:30"  | ""
+  syslog         | "%b %d %H:%M:%S"          | "2027"    | "-1100"   | ""
+  access         | "*[%d/%m/%Y:%H:%M:%S %z]" | ""        | "+09:00"  | ""
+  epoch          | "%s|"                     | ""        | "+09:00"  | ""
+  json_words     | ""                        | ""        | "+05:30"  | "at"
+  json_fields    | "%s"                      | ""        | ""        | "at"
+}
+
+pub data Formats { a: Format = :usual, b: Format = :usual, c: Format = :usual }
+
+pub data Options { order: LogOrder, choice: u8?, formats: Formats }
+
+pub fn Options.format_of(self, machine: Machine) -> Format {
+  match machine {
+    :a => @formats.a
+    :b => @formats.b
+    :c => @formats.c
+  }
+}
 
 pub fn Options.chosen(self, steps: [Step]) -> Size? {
   if steps.is_empty() { none } else { Int(try @choice) % steps.size }
 }
 
 pub fn Options.arguments(self, steps: [Step]) -> Text {
-  chosen = @chosen(steps) else return @order.written
-  "{@order.written} --line {label(steps, chosen)}"
+  var arguments = "{@order.written}"
+  for machine in Machine.all {
+    format = @format_of(machine)
+    values = [format.time, format.year, format.zone, format.field]
+    for at, option in ["time", "year", "zone", "json"] {
+      if values[at] != "" { arguments.add(" --{option} '{machine.name}={values[at]}'") }
+    }
+  }
+
+  chosen = @chosen(steps) else return arguments
+  "{arguments} --line {label(steps, chosen)}"
 }
 
 pub fn Stamp.nanos(self) -> Int {
@@ -158,13 +189,62 @@ pub fn Step.last_bare_message(self) -> Message? {
   if @decoy is :nothing and @quote_for(message) is :bare { message } else { none }
 }
 
-fn Stamp.written(self, allows_space: Bool) -> Text {
-  space = if allows_space and @is_spaced() { " " } else { "" }
-  minute = (@zone.minute + @skew.minutes).zero_pad(2)
-  "{@padding.written}{@zone.hour}:{minute}:0{@second}{@fraction.written}{space}{@zone.offset} "
+// What follows the hour, on a clock in that zone.
+fn Stamp.past_hour(self, zone: Zone) -> Text {
+  ":{(zone.minute + @skew.minutes).zero_pad(2)}:0{@second}{@fraction.written}"
 }
 
-pub fn log_of(steps: [Step], machine: Machine) -> Text {
+fn Stamp.written(self, format: Format, allows_space: Bool) -> Text {
+  space = if allows_space and @is_spaced() { " " } else { "" }
+  offset = if @zone is :unmarked { "Z" } else { @zone.offset }
+  match format {
+    :local | :json_words if @zone is :unmarked => "2027-01-06 15{@past_hour(:east)}"
+    :usual | :local | :json_words => "{@zone.hour}{@past_hour(@zone)}{space}{@zone.offset}"
+    :syslog => "Jan  5 23{@past_hour(:west)}"
+    :access => "[{@zone.hour[8..10]}/01/2027:{@zone.hour[11..]}{@past_hour(@zone)} {offset}]"
+    :epoch | :json_fields => "{1_799_229_600 + @skew.minutes * 60 + @second}{@fraction.written}"
+  }
+}
+
+// One message is a string, and any other number of them is a list.
+fn json_ids(messages: [Message]) -> Text {
+  ids = messages.map(message => json.quote(message.id)).join(", ")
+  if messages.size == 1 { ids } else { "[{ids}]" }
+}
+
+fn Step.object(self, format: Format) -> Text {
+  time = @stamp?.written(format, true)
+  if format is :json_words {
+    at = time.map(written => `"at":` + json.quote(written) + ",") else ""
+    return "\{{at}\"msg\":{json.quote(@words())}}"
+  }
+
+  // A JSON number can't have a comma.
+  value = time.map(written => if written.has(',') { json.quote(written) } else { written })
+  at = value.map(written => `,"at":` + written) else ""
+  "\{\"send\":{json_ids(@sends)},\"in\":\{\"at\":0,\"recv\":{json_ids(@receives)}},"
+    + "\"msg\":{json.quote(@decoy.written)}{at}}"
+}
+
+fn Step.written(self, format: Format, allows_space: Bool) -> Text {
+  padding = @stamp?.padding.written else ""
+  if format.field != "" { return padding + @object(format) }
+  time = @stamp?.written(format, allows_space) else return @words()
+  front = if format is :access { "10.0.0.1 [-] " } else { "" }
+  "{padding}{front}{time}{if format is :epoch { "|" } else { " " }}{@words()}"
+}
+
+// What the step's row should show. A byte-order mark that opens a log isn't part of its first line.
+pub fn Options.text_of(self, steps: [Step], at: Size) -> Text {
+  step = steps[at]
+  format = @format_of(step.machine)
+  if format is not :access | :json_words | :json_fields { return step.words() }
+  line = step.written(format, true).replace("\u{0}", "\u{fffd}")
+  is_first = steps.find_where(other => other.machine == step.machine) == at
+  if is_first { line.trim_prefix("\u{feff}") } else { line }
+}
+
+pub fn log_of(steps: [Step], machine: Machine, format: Format) -> Text {
   own = steps.filter(step => step.machine == machine)
 
   // A space may come before an offset only in a log that opens that way.
@@ -172,7 +252,7 @@ pub fn log_of(steps: [Step], machine: Machine) -> Text {
   var log = ""
   for at, step in own {
     ending = if at == own.size - 1 { step.ending.last } else { step.ending.written }
-    log.add("{step.stamp?.written(allows_space) else ""}{step.words()}{ending}")
+    log.add("{step.written(format, allows_space)}{ending}")
   }
 
   log

@@ -1,7 +1,7 @@
 // Compares the whole command with a slow model, which is written from SPEC.md and shares no code
 // with the program. It covers the parts that aren't proved: reading the logs, and the printed text.
-import server/scenarios { run_command, write_file }
-import ./drawn { Machine, Message, Options, Stamp, Step, Steps, label, log_of }
+import server/scenarios { CommandResult, run_command, write_file }
+import ./drawn { Formats, Machine, Message, Options, Stamp, Step, Steps, label, log_of }
 import ./main
 
 const nanos_per_second = 1_000_000_000
@@ -91,7 +91,7 @@ fn reason(steps: [Step], first: Size, second: Size) -> Text {
   "sends {names.join(" and ")} to"
 }
 
-fn expect_loop(steps: [Step], report: Str) {
+fn expect_loop(steps: [Step], options: Options, report: Str) {
   named = named_in(steps, report)
   expect named.size >= 2 and named.first() == named.last()
   for machine in Machine.all {
@@ -104,7 +104,7 @@ fn expect_loop(steps: [Step], report: Str) {
   for at in 1..named.size {
     (first, second) = (named[at - 1], named[at])
     expect is_forced(steps, first, second)
-    expected.add("  {label(steps, first)}  {steps[first].words()}\n")
+    expected.add("  {label(steps, first)}  {options.text_of(steps, first)}\n")
     expected.add("      {reason(steps, first, second)}\n")
   }
 
@@ -174,7 +174,8 @@ fn summary(rows: [Row], chosen: Size?) -> Text {
 
 // Lines that tie may be listed either way, so this checks the order that was printed, and then
 // expects the exact text for that order.
-fn expect_timeline(steps: [Step], chosen: Size?, output: Str) {
+fn expect_timeline(steps: [Step], options: Options, output: Str) {
+  chosen = options.chosen(steps)
   leads = chains(steps)
   rows = rows_of(steps, chosen)
   listed = named_in(steps, output.cut_text("\n#").0)
@@ -192,7 +193,7 @@ fn expect_timeline(steps: [Step], chosen: Size?, output: Str) {
     if chosen is not none { expected.add(row.relation.pad_end(12)) }
     expected.add("{gutter} {row.stamp}")
     if nudge_width > 0 { expected.add(" {row.nudge.pad_start(nudge_width)}") }
-    expected.add("  {row.label.pad_end(label_width)}  {steps[at].words()}\n")
+    expected.add("  {row.label.pad_end(label_width)}  {options.text_of(steps, at)}\n")
   }
 
   expect output == "{expected}\n{summary(rows, chosen)}"
@@ -261,6 +262,7 @@ fn cut_warnings(steps: [Step], options: Options) -> Text {
   var text = ""
   for name in options.order.written.words() {
     at = steps.find_last_where(step => step.machine.name == name) else continue
+    if options.format_of(steps[at].machine).field != "" { continue }
     if steps[at].ending is :cut and steps[at].last_bare_message() is some(message) {
       text.add("cause: warning: {label(steps, at)} ends with no newline, ")
       text.add("so {message.id} may be cut short\n")
@@ -272,8 +274,18 @@ fn cut_warnings(steps: [Step], options: Options) -> Text {
 
 // Any one of these may be given as the reason for refusing the logs.
 fn refusals(steps: [Step], options: Options) -> List<Text> {
-  rule = "a log has to begin with a timestamp, such as 2027-01-06T10:00:00.250Z"
-  var found = untimed_openings(steps).map(at => "cause: {label(steps, at)}: {rule}\n")
+  var found = untimed_openings(steps).map(at => {
+    format = options.format_of(steps[at].machine)
+    form = if format.time == "" {
+      ", such as 2027-01-06T10:00:00.250Z"
+    } else {
+      " that fits {format.time}"
+    }
+
+    field = if format.field == "" { "" } else { ", in the JSON field {format.field}" }
+    "cause: {label(steps, at)}: a log has to begin with a timestamp{form}{field}\n"
+  })
+
   cuts = cut_warnings(steps, options)
   for first, one in steps {
     for second, other in steps {
@@ -290,30 +302,47 @@ fn refusals(steps: [Step], options: Options) -> List<Text> {
   found
 }
 
+fn run_steps(steps: [Step], options: Options) -> CommandResult {
+  for machine in Machine.all {
+    write_file(machine.name, log_of(steps, machine, options.format_of(machine)))
+  }
+
+  run_command(options.arguments(steps))
+}
+
+fn expect_answer(steps: [Step], options: Options, ran: CommandResult) {
+  reasons = refusals(steps, options)
+  if not reasons.is_empty() {
+    expect ran.exit_code == 2 and ran.stdout == ""
+    expect reasons.has(ran.stderr)
+    return
+  }
+
+  cuts = cut_warnings(steps, options)
+  expect ran.stderr.starts_with(cuts)
+  stderr = ran.stderr[cuts.size..]
+  if has_loop(steps) {
+    expect ran.exit_code == 1 and ran.stdout == ""
+    expect_loop(steps, options, stderr)
+  } else {
+    expect ran.exit_code == 0
+    expect_timeline(steps, options, ran.stdout)
+    warnings = word_warnings(steps) + log_warnings(steps)
+    expect stderr.lines().map(line => "{line}").sorted() == warnings.sorted()
+  }
+}
+
+// The steps are run in the usual format, and then in those that were drawn.
 fn expect_model(steps: [Step], options: Options) {
   scenarios.run(main.main, autostart: false, () => {
-    for machine in Machine.all { write_file(machine.name, log_of(steps, machine)) }
+    usual = Options { ..options, formats: Formats {} }
+    (as_usual, as_drawn) = (run_steps(steps, usual), run_steps(steps, options))
+    expect_answer(steps, usual, as_usual)
+    expect_answer(steps, options, as_drawn)
 
-    ran = run_command(options.arguments(steps))
-    reasons = refusals(steps, options)
-    if not reasons.is_empty() {
-      expect ran.exit_code == 2 and ran.stdout == ""
-      expect reasons.has(ran.stderr)
-      return
-    }
-
-    cuts = cut_warnings(steps, options)
-    expect ran.stderr.starts_with(cuts)
-    stderr = ran.stderr[cuts.size..]
-    if has_loop(steps) {
-      expect ran.exit_code == 1 and ran.stdout == ""
-      expect_loop(steps, stderr)
-    } else {
-      expect ran.exit_code == 0
-      expect_timeline(steps, options.chosen(steps), ran.stdout)
-      warnings = word_warnings(steps) + log_warnings(steps)
-      expect stderr.lines().map(line => "{line}").sorted() == warnings.sorted()
-    }
+    // The model allows any order for a tie, and any loop, but the format mustn't decide which.
+    expect named_in(steps, as_drawn.stdout) == named_in(steps, as_usual.stdout)
+    expect named_in(steps, as_drawn.stderr) == named_in(steps, as_usual.stderr)
   })
 }
 

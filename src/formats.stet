@@ -23,10 +23,91 @@ pub data BadOption { given: Given, reason: Text }
 
 fn Given.refusal(self, reason: Str) -> BadOption { BadOption { given: self, reason } }
 
+spec fn starts_with_name(argument: Str, name: Str) -> Bool {
+  name.size < argument.size
+    and argument.bytes[..name.size] == name.bytes
+    and argument.bytes[name.size] == '='
+}
+
+spec fn is_for(argument: Str, names: [Text], log: Int) -> Bool {
+  0 <= log < names.size and starts_with_name(argument, names[log]) and every name in names {
+    if starts_with_name(argument, name) { name.size <= names[log].size }
+  }
+}
+
+spec fn Format.is_usual_in(self, option: Option) -> Bool {
+  match option {
+    :time => @pattern is none
+    :year => @year is none
+    :zone => @zone.written == "Z"
+    :json => @time_field is none
+  }
+}
+
+// The format has the value that follows the name in the option's argument.
+spec fn Format.follows(self, name: Str, given: Given) -> Bool {
+  if given.argument.size <= name.size { return false }
+  value = given.argument.bytes[name.size + 1..]
+  match given.option {
+    :time => @pattern is some(pattern) and pattern.written.bytes == value
+    :year => @year is some(year) and value.parse_digits(10) == year
+    :zone => @zone.written.bytes == value
+    :json => @time_field is some(field) and field.bytes == value
+  }
+}
+
 // The format of each of the logs that have these names.
 pub fn of_logs(names: [Text], options: [Given]) -> List<Format> {
+  // No option is ignored.
+  claim if succeeds {
+    result.size == names.size and every given in options {
+      any log in 0..names.size {
+        is_for(given.argument, names, log) and result[log].follows(names[log], given)
+      }
+    }
+  }
+
+  // Nothing about a log is unusual unless one of its own options says so.
+  claim if succeeds {
+    every log, format in result {
+      every option: Option {
+        format.is_usual_in(option) or any given in options {
+          given.option == option
+            and is_for(given.argument, names, log)
+            and format.follows(names[log], given)
+        }
+      }
+    }
+  }
+
+  own = by_log(names, options)
+  List.filled_by(names.size, log => Format.of(names[log], own[log]))
+}
+
+spec fn has_no_repeats(own: [Given]) -> Bool {
+  every later in 0..own.size {
+    every earlier in 0..later { own[earlier].option != own[later].option }
+  }
+}
+
+spec fn are_by_log(names: [Text], options: [Given], own: [List<Given>]) -> Bool {
+  own.size == names.size
+    and (every given in options {
+      any log in 0..own.size { own[log].has(given) }
+    })
+    and every log in 0..own.size {
+      has_no_repeats(own[log])
+        and every given in own[log] { options.has(given) and is_for(given.argument, names, log) }
+    }
+}
+
+fn by_log(names: [Text], options: [Given]) -> List<List<Given>> {
+  claim if succeeds { are_by_log(names, options, result) }
+
   var own = List.filled(names.size, List<Given>())
-  for given in options {
+  for at, given in options {
+    invariant are_by_log(names, options[..at], own)
+
     log = find_log(names, given.argument)
       else fail given.refusal("expected LOG={given.option.value}, for a log that was given")
 
@@ -37,11 +118,16 @@ pub fn of_logs(names: [Text], options: [Given]) -> List<Format> {
     own[log].push(given)
   }
 
-  List.filled_by(names.size, log => Format.of(names[log], own[log]))
+  own
 }
 
 // A name and a value may each have an = of their own, so several names may fit. The longest wins.
 fn find_log(names: [Text], argument: Str) -> Size? {
+  claim match result {
+    some(log) => is_for(argument, names, log)
+    none => every name in names { not starts_with_name(argument, name) }
+  }
+
   var found: Size? = none
   for log, name in names {
     fits = argument.starts_with(name) and argument.get(name.size) == '='
@@ -51,9 +137,20 @@ fn find_log(names: [Text], argument: Str) -> Size? {
   found
 }
 
+spec fn Format.is_made_of(self, name: Str, own: [Given]) -> Bool {
+  (every given in own { @follows(name, given) }) and every option: Option {
+    @is_usual_in(option) or any given in own { given.option == option }
+  }
+}
+
 fn Format.of(name: Str, own: [Given]) -> Format {
+  proved require has_no_repeats(own)
+  claim if succeeds { result.is_made_of(name, own) }
+
   var format = Format {}
-  for given in own {
+  for at, given in own {
+    invariant format.is_made_of(name, own[..at])
+
     value = given.argument[name.size + 1..]
     match given.option {
       :time => format.pattern = Pattern.parse(value) catch e { fail given.refusal(e.message) }

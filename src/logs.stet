@@ -68,9 +68,14 @@ spec fn has_first_rows(lines: [Line], rows: [List<u8>], count: Int) -> Bool {
     }
 }
 
+spec fn are_mentions_of(line: Line, prefixes: Prefixes, found: [words.Mention]) -> Bool {
+  if line.shape is not :object { return words.are_mentions_of(line.text, prefixes, found) }
+  object_in(line.text) is some(values) and fields.are_mentions_of(values, prefixes, found)
+}
+
 pub spec fn has_its_messages(line: Line, prefixes: Prefixes) -> Bool {
   any found: List<words.Mention> {
-    words.are_mentions_of(line.text, prefixes, found)
+    are_mentions_of(line, prefixes, found)
       and words.are_ids_of(found, :send, line.sent)
       and words.are_ids_of(found, :receipt, line.received)
       and line.unclosed_quotes == found.count(mention => mention.form is :unclosed)
@@ -99,6 +104,10 @@ pub fn Logs.add(
 
   claim if succeeds {
     every line in @lines[old @lines.size..] { has_its_messages(line, prefixes) }
+  }
+
+  claim if succeeds and format.time_field is none {
+    every line in @lines[old @lines.size..] { line.shape is :text }
   }
 
   lines = read_lines(@names.size, contents, prefixes, format)
@@ -158,6 +167,10 @@ fn read_lines(machine: Size, contents: [u8], prefixes: Prefixes, format: Format)
     every line in result { has_its_messages(line, prefixes) }
   }
 
+  claim if succeeds and format.time_field is none {
+    every line in result { line.shape is :text }
+  }
+
   spec rows = without_byte_order_mark(contents).parts('\n')
 
   var lines = List<Line>(), number = 0, clock = LogClock(format)
@@ -181,9 +194,14 @@ fn read_line(
   prefixes: Prefixes,
   edit clock: LogClock,
 ) -> Line {
-  is_json = clock.format.time_field is not none
-  values = if is_json { objects.values_of(stamps.without_padding(raw)) } else { none }
+  claim clock.format == old clock.format
+  claim if succeeds { result.machine == machine and result.number == number }
+  claim if succeeds { has_its_messages(result, prefixes) }
+  claim if succeeds and clock.format.time_field is none { result.shape is :text }
+
   var text = raw.trim_end(), time: Time? = none, shape = Shape.text
+  is_json = clock.format.time_field is not none
+  values = if is_json { object_in(text) } else { none }
   {
     if values is some(all) {
       shape = :object
@@ -213,6 +231,8 @@ fn read_line(
   unclosed_quotes = found.count(mention => mention.form is :unclosed)
   Line { machine, number, logged, shape, text, sent, received, unclosed_quotes }
 }
+
+fn object_in(text: [u8]) -> List<objects.Value>? { objects.values_of(stamps.without_padding(text)) }
 
 // The unquoted identifier, if any, whose word has the log's last byte.
 fn final_id(contents: [u8], lines: [Line], prefixes: Prefixes) -> MessageId? {

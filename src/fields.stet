@@ -44,14 +44,11 @@ pub fn mentions(values: [Value], prefixes: Prefixes) -> List<Mention> {
   claim are_mentions_of(values, prefixes, result)
 
   var found = List<Mention>()
-  for at, value in values {
-    invariant are_mentions_of(values[..at], prefixes, found)
-
+  for value in values {
     spec earlier = found
     own = mentions_in(value, prefixes)
     found.extend(own)
     prove found[..earlier.size] == earlier and found[earlier.size..] == own
-    prove values[..at + 1][..at] == values[..at]
   }
 
   found

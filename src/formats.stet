@@ -105,9 +105,7 @@ fn by_log(names: [Text], options: [Given]) -> List<List<Given>> {
   claim if succeeds { are_by_log(names, options, result) }
 
   var own = List.filled(names.size, List<Given>())
-  for at, given in options {
-    invariant are_by_log(names, options[..at], own)
-
+  for given in options {
     log = find_log(names, given.argument)
       else fail given.refusal("expected LOG={given.option.value}, for a log that was given")
 

@@ -17,7 +17,7 @@ pub fn LogClock.new(format: Format) -> LogClock { LogClock { format } }
 
 // Splits a line into its time and its text. It returns none if the line has no time, and fails if
 // the time isn't a real one.
-pub fn LogClock.read_line(edit self, line: [u8]) -> Stamped? {
+pub inline fn LogClock.read_line(edit self, line: [u8]) -> Stamped? {
   pattern = @format.pattern else {
     // The first line decides, so that text such as "-1000 credits" can't move a time in other logs.
     if @has_spaced_offsets is none { @has_spaced_offsets = stamps.has_spaced_offset(line) }

@@ -186,7 +186,8 @@ fn read_lines(machine: Size, contents: [u8], prefixes: Prefixes, format: Format)
   lines
 }
 
-fn read_line(
+// This and the calls that find a time are inline, since they cost the usual format 3% otherwise.
+inline fn read_line(
   machine: Size,
   number: Size,
   raw: [u8],

@@ -166,5 +166,6 @@ fn label(all: Logs, line: Size) -> Text { printable(all.label(line)) }
 
 // A log may hold anything, and mustn't be able to redraw the terminal. Tabs are harmless, and stay.
 pub fn printable(bytes: [u8]) -> Text {
+  if not bytes.has('\t') { return printf.replace_control_chars(bytes.utf8_lossy()) }
   bytes.split('\t').map(part => printf.replace_control_chars(part.utf8_lossy())).join("\t")
 }

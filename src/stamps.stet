@@ -34,7 +34,7 @@ pub fn zone_size(text: [u8]) -> Size? {
 const opening = "0000-00-00T00:"
 
 // Each 0 in the shape stands for any digit.
-fn starts_like(line: [u8], shape: Str) -> Bool {
+inline fn starts_like(line: [u8], shape: Str) -> Bool {
   if line.size < shape.size { return false }
   for at, wanted in shape.bytes {
     fits = match wanted {

@@ -77,7 +77,8 @@
   A step that's a message names each identifier that forces it, once, and none that the line only
   sends again.
 - The warning about an identifier that may be cut short comes first. It's the only one that's printed
-  with a loop or a refusal for two senders, and none is printed with any other refusal.
+  with a loop or a refusal for two senders, and none is printed with any other refusal. A line that's
+  a whole JSON object never gets it.
 - A warning of an open quote, a receipt with no send or a repeated send is about one word, so a line
   that repeats the word gets it again.
 - An empty log counts toward the two that it takes to warn of a log that names no message.

@@ -257,7 +257,7 @@ fn log_warnings(steps: [Step]) -> List<Text> {
   found
 }
 
-// These come first, in the order that the logs were given.
+// These come first, in the order that the logs were given. A whole JSON object isn't cut short.
 fn cut_warnings(steps: [Step], options: Options) -> Text {
   var text = ""
   for name in options.order.written.words() {
@@ -342,7 +342,8 @@ fn expect_model(steps: [Step], options: Options) {
 
     // The model allows any order for a tie, and any loop, but the format mustn't decide which.
     expect named_in(steps, as_drawn.stdout) == named_in(steps, as_usual.stdout)
-    expect named_in(steps, as_drawn.stderr) == named_in(steps, as_usual.stderr)
+    expect named_in(steps, as_drawn.stderr.trim_prefix(cut_warnings(steps, options)))
+      == named_in(steps, as_usual.stderr.trim_prefix(cut_warnings(steps, usual)))
   })
 }
 

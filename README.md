@@ -71,8 +71,8 @@ and 3 if the output couldn't be written. Loops, errors and warnings go to standa
 - Give one file for each machine, with its lines in the order that they happened. If a machine
   has several logs with no common order, give each as a file of its own.
 - A line starts with a time, such as `2027-01-06T10:00:00.250+01:00` or `2027-01-06 10:00:00,250`.
-  It's taken as UTC unless it has an offset. A zone's name, such as `CET`, isn't read. As a hint, each
-  log's first line to be nudged by ten minutes or more gets a warning.
+  It's taken as UTC unless it has an offset or you give `--zone`. A zone's name, such as `CET`, isn't
+  read. As a hint, each log's first line to be nudged by ten minutes or more gets a warning.
 - An offset may follow a space, as in `2027-01-06 10:00:00 +0100`, if it does on the log's first line.
 - A later line with no time, as in a stack trace, takes that of the line above. Blank lines are skipped.
 - The word `send=ID` is a send, and `recv=ID` is a receipt. Words end at whitespace. If your logs
@@ -97,13 +97,70 @@ and 3 if the output couldn't be written. Loops, errors and warnings go to standa
 The logs are held in memory. A million short lines take about 2 seconds and 400 MB, or 3 seconds and
 500 MB with `--line`.
 
+## Logs in other formats
+
+Four options each describe one log, and each may be given once for it. LOG is the log's name just as
+you gave it, or the longest name if several fit. These recipes can be mixed in one command:
+
+    # Syslog, which has no year and is in local time
+    cause gw.log --time 'gw.log=%b %d %H:%M:%S' --year gw.log=2027 --zone gw.log=+01:00
+
+    # An access log from Apache or nginx
+    cause access.log --time 'access.log=*[%d/%b/%Y:%H:%M:%S %z]'
+
+    # JSON lines, with "time":"2027-01-06T10:00:00Z" or with "ts":1799229600.25
+    cause app.log --json app.log=time
+    cause app.log --json app.log=ts --time app.log=%s
+
+**`--time LOG=PATTERN`** replaces the usual form of time.
+
+| In a pattern | Matches |
+|-|-|
+| `%Y` | four digits |
+| `%m`, `%H`, `%M` | two digits |
+| `%S` | two digits, and any fraction after `.` or `,` |
+| `%d` | one or two digits |
+| `%b` | `Jan` to `Dec` |
+| `%z` | `Z`, or an offset like `+0100` or `-05:30` |
+| `%s` | seconds since 1970, and any fraction |
+| `%Q` | milliseconds since 1970 |
+| a space | one or more spaces |
+| anything else but `%` | itself |
+
+- A pattern's only code is `%s` or `%Q`, or else it has a month, day, hour, minute and second, and
+  perhaps `%Y` and `%z`, each once.
+- It matches at the line's start, and the row shows what follows. If it begins with `*`, the leftmost
+  match anywhere counts, and the row shows the whole line.
+- A line with no match has no time. A match that's no real time, such as February 30, refuses the log.
+
+**`--year LOG=YYYY`** gives the first line's year. It's required if the pattern has a month but no
+year, and refused otherwise. From one timed line to the next, December to January adds a year, and
+January to December takes one away.
+
+**`--zone LOG=OFFSET`**, written like `%z`, applies in any format to times with no offset of their
+own. It never moves `%s` or `%Q`, and isn't shown as a nudge. A fixed offset doesn't follow daylight
+saving, so if the clocks changed during a log, the times on one side of the change are an hour out.
+
+**`--json LOG=FIELD`** reads each line as a JSON object, and its row shows the whole line.
+
+- The top-level FIELD is the time. Its whole string, or its number as written, has to fit the log's
+  pattern or else the usual form, or the log is refused. An object without FIELD has no time.
+- At any depth, a field called `send` or `recv` names a message by its whole string or its number as
+  written, or several by a list of those. `""`, `"-"` and other values name none. With `--send tx:`
+  or `--send tx=`, the field is `tx`.
+- Every other string value is decoded and read by itself for words like `send=ID`.
+- If a field is repeated, the first gives the time, and all name messages.
+- A line that isn't a JSON object is text with no time. It gets a warning if it starts with `{`.
+
+A million short lines take up to twice as long in these formats.
+
 ## What it can't catch
 
 "Independent" means that these logs show no chain, so a message that wasn't logged can't be seen.
 These can give a wrong story too, and may get no warning:
 - Two identifiers in one word. `send=a,recv=b` sends `a,recv=b`, and `send="a",recv="b"` only sends `a`.
-- A prefix that follows anything else in its word, as in `call(send=m)`, JSON or color codes. If the
-  log names even one other message, it isn't warned of.
+- A prefix that follows anything else in its word, as in `call(send=m)`, color codes, or JSON that's
+  read without `--json`. If the log names even one other message, it isn't warned of.
 - Unquoted identifiers that differ only after a space or in their end marks. `send=job 1` is linked
   to `recv=job 2`, and `send=v1.` to `recv=v1`. Escaped quotes, as in `send=\"job 1\"`, don't quote.
 - Other placeholders, such as `null`, which are linked like any identifier.
@@ -112,6 +169,8 @@ These can give a wrong story too, and may get no warning:
 - A wrong zone that causes no nudge of ten minutes, as when a log that's read an hour late only
   receives. Nor is a later line's time read if it's in another format. The marks stay right, but the
   times may be hours out.
+- A pattern that fits something else first. `*%s` takes a line's first number, whatever that is.
+- A year that turns with no line in December, or none in January, under `--year`.
 - A log that was rotated between a send and its retry. The receipt is linked to the retry.
 
 ## What's proved, and what's tested
@@ -120,7 +179,13 @@ These are proved of each log that's accepted:
 - Every line that isn't blank is kept once, in order, with its own line number.
 - A line's sends and receipts are just those that the words of its text name, by the rules above for
   quotes, brackets, end marks and placeholders. Each word whose quote is never closed is counted.
+- A JSON object's are just those that its values name, by their fields or their words. Taking the
+  object apart into values is only tested. No line is read as JSON unless its log's format says so.
 - `--line` finds the line with the log's name and the number that were given, if there is one.
+
+These are proved of the formats that `--time`, `--year`, `--zone` and `--json` give, if they're accepted:
+- Each option's value is in the format of the log with the longest name that fits.
+- No log's format differs from the usual one except as that log's own options say.
 
 These are proved of the merge, for any lines once they've been read:
 - A receipt is placed after the first send of its message, and its time is no earlier.
@@ -152,10 +217,11 @@ run can be called contradictory.
   rotated between a first try and its retry breaks this.
 - Each line is one moment. A line that logs both a request and its reply, as `send=q recv=r`, isn't.
 
-The proofs begin after a line's time is split from its text, and stop before anything is printed.
-They take Stet's library to work as its authors say. These are only tested, by examples and by
-comparing the whole command's output with a slow model:
+The proofs about lines begin after the time is split from the text, and stop before anything is
+printed. They take Stet's library to work as its authors say. These are only tested, by examples and
+by comparing the whole command's output with a slow model:
 - Splitting off and reading the times, and refusing a log that doesn't open with one.
+- That each log is read in its own format, and that the format changes no time, nudge, order or mark.
 - Finding an identifier that may be cut short.
 - Just which lines a retry makes `uncertain`, beyond those that have to be.
 - Printing each row with its own time, nudge and marks, and the counts under the timeline.
@@ -166,8 +232,11 @@ The model draws up to 12 lines in three logs, given in any order, with or withou
 have fractions, offsets with and without a space, stray bytes before a time, blank lines, lines with
 no time, clocks that are ten minutes apart, and last lines with no newline. A line has up to three
 sends and three receipts, which may be quoted or bracketed, and may end with placeholders or an open
-quote. Another test writes drawn identifiers with any punctuation and three pairs of prefixes, and
-expects to read just those back.
+quote. Each set of logs is run in the usual format, and again with each log in one of seven. Another
+test writes drawn identifiers with any punctuation and three pairs of prefixes, and expects to read
+just those back. A JSON line with any one byte changed is compared with the library's reading of it.
 
-Examples alone test the options `--send` and `--recv`, bad options, a log that's given twice, damaged times,
-control characters and lost output. A script runs a million lines through the built program.
+Examples alone test the options `--send` and `--recv`, bad options and patterns, `%Q`, the turn of a
+year, lines of a JSON log that aren't objects, a log that's given twice, damaged times, control
+characters and lost output. Scripts run a million lines through the built program, in the usual format
+and in four others.

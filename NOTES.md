@@ -1,16 +1,13 @@
 # Notes
 
 ## Open questions
-- May a JSON time have text after the match, if the pattern begins with `*`? The ticket says both
-  that a match anywhere counts and that the whole string must fit. For now the leftmost match may
-  start anywhere, but has to reach the string's end.
-- Should a pattern be able to match a `%`? For now one that starts no known code is refused, so that
-  `%f` or `%e` isn't silently taken for text.
+None.
 
 ## Rules that must always hold
 1. A receipt never comes before its send, either in the listing or by its time.
 2. Each machine's lines stay in the order of its log, even if its clock went backward.
-3. Every line is in the timeline exactly once.
+3. Every line is in the timeline exactly once. With `--match`, each line that matches or is chosen is
+   listed once, and no other is.
 4. A time only moves forward, and no further than rules 1 and 2 need.
 5. Two lines are said to be ordered if a chain of messages and log order joins them, and never
    otherwise.
@@ -28,6 +25,8 @@
 12. The same events get the same times, nudges, order and marks, whichever format each log is in.
 13. `--time`, `--year`, `--zone` and `--json` change only how their own log is read. A log with none
     of them is read in the usual form, and no slower for their being there.
+14. `--match` never changes a line's time, nudge or relation to the chosen line, and a run without it
+    is no slower for its being there.
 
 ## Other rules
 - A log has the usual format, or the one that its options describe, as README.md gives them. A later
@@ -58,6 +57,8 @@
 - A pattern never gives back digits or a fraction to make the rest fit. A fraction has at least one
   digit, `%s` and `%Q` have no sign, `%b` and `%z` mind their case, and two spaces match two or more.
 - The months that turn a year are those that are written, before any offset is applied.
+- A `%` that starts no known code is refused, so that `%f` or `%e` isn't silently taken for text.
+- With a `*` pattern, a JSON time's leftmost match may start anywhere, but has to reach the string's end.
 - A JSON time that's `null`, or anything else but a string or a number, refuses the log. So does one
   with spaces around it that its pattern doesn't have. FIELD can't be empty.
 - Each string or number in a `send` or `recv` list names a message, whatever else is in the list.
@@ -82,5 +83,10 @@
 - A warning of an open quote, a receipt with no send or a repeated send is about one word, so a line
   that repeats the word gets it again.
 - An empty log counts toward the two that it takes to warn of a log that names no message.
+- With `--match`, `|` and `~` are about the row that's printed above, by rule 5. A chain counts even if
+  it passes through lines that aren't listed, and the first row has neither mark.
+- The argument after `--match` is its TEXT, even if it starts with a dash or isn't UTF-8.
+- A line's text has no whitespace at its end, so `--match 'order 7 '` misses a line that ends there.
+  A byte that's shown as U+FFFD is matched as the byte that was logged.
 - Control characters other than tabs, and bytes that aren't UTF-8, are shown as U+FFFD in a log's text
   and its name.

@@ -49,17 +49,17 @@ pub proof fn marks_hold_in_any_history(merged: Story, real: History, chosen: Siz
   chained_came_first(lines, real.moments, chosen, line)
 }
 
-// So is the mark `|`.
-pub proof fn gutter_holds_in_any_history(merged: Story, real: History, place: Size) {
+// So is the mark `|`, whichever line is listed above.
+pub proof fn gutter_holds_in_any_history(merged: Story, real: History, place: Size, above: Size) {
   spec listed = merged.timeline.order.lines
 
-  require is_possible(merged.logs.lines, real.moments), 0 < place < listed.size
+  require is_possible(merged.logs.lines, real.moments), above < place < listed.size
 
-  claim if merged.follows_previous(place) {
-    real.moments[listed[place - 1]] < real.moments[listed[place]]
+  claim if merged.follows(place, above) {
+    real.moments[listed[above]] < real.moments[listed[place]]
   }
 
-  chained_came_first(merged.logs.lines, real.moments, listed[place - 1], listed[place])
+  chained_came_first(merged.logs.lines, real.moments, listed[above], listed[place])
 }
 
 // Something could have passed from one line to the other: down a log, or from any send of a message

@@ -20,18 +20,27 @@ pub spec fn precedes(causes: [List<Size>], from: Int, to: Int) -> Bool {
   any chain: Chain { leads(causes, chain.lines, from, to) }
 }
 
-// Whether a chain joins the line at this place to the one just above it. No line lies between the
-// two, so such a chain can have only one step.
-pub fn follows_previous(causes: [List<Size>], causal: Order, place: Size) -> Bool {
-  require 0 < place < causal.lines.size
+// Whether a chain leads to the line at `place` from the one at `above`. Such a chain can only pass
+// through the places between them, so asking this of each row of a listing takes one pass in all.
+pub fn follows(causes: [List<Size>], causal: Order, place: Size, above: Size) -> Bool {
+  require above < place < causal.lines.size
   proved require is_causal(causes, causal)
-  claim result == precedes(causes, causal.lines[place - 1], causal.lines[place])
+  claim result == precedes(causes, causal.lines[above], causal.lines[place])
 
-  previous = causal.lines[place - 1]
-  line = causal.lines[place]
-  proof by_last_step(causes, previous, line)
+  var marked = List<Bool>()  // Whether a chain reaches each place between the two.
+  for between in above + 1..place {
+    marked.push(is_led_to(causes[causal.lines[between]], causal, above, marked))
+  }
 
-  causes[line].has(previous)
+  is_led_to(causes[causal.lines[place]], causal, above, marked)
+}
+
+// Whether one of these causes is at `above`, or at a place below it that's marked.
+fn is_led_to(direct: [Size], causal: Order, above: Size, marked: [Bool]) -> Bool {
+  direct.any(cause => {
+    gap = causal.places[cause] - above
+    gap == 0 or (gap > 0 and marked[gap - 1])
+  })
 }
 
 // How each line is related to the chosen one, by the direct causes alone.

@@ -38,7 +38,7 @@ fn gutter(merged: Story, place: Size) -> Str {
 
   claim (result == "~") == (place > 0 and result != "|")
 
-  if place == 0 { " " } else if merged.follows_previous(place) { "|" } else { "~" }
+  if place == 0 { " " } else if merged.follows(place, place - 1) { "|" } else { "~" }
 }
 
 const relation_width = "independent ".size

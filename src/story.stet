@@ -120,15 +120,15 @@ pub fn Story.of(all: Logs) -> Story {
   Story { logs: all, causes, timeline: merged, doubts }
 }
 
-// Whether the row at this place has to come after the row above it.
-pub fn Story.follows_previous(self, place: Size) -> Bool {
+// Whether the line at this place in the timeline has to come after the one at `above`.
+pub fn Story.follows(self, place: Size, above: Size) -> Bool {
   spec listed = @timeline.order.lines
-  require 0 < place < @logs.lines.size
+  require above < place < @logs.lines.size
   claim never panics
-  claim result == is_chained(@logs.lines, listed[place - 1], listed[place])
+  claim result == is_chained(@logs.lines, listed[above], listed[place])
 
-  proof causes_match_evidence(@logs.lines, @causes, listed[place - 1], listed[place])
-  influence.follows_previous(@causes, @timeline.order, place)
+  proof causes_match_evidence(@logs.lines, @causes, listed[above], listed[place])
+  influence.follows(@causes, @timeline.order, place, above)
 }
 
 // How each line is related to the chosen one.

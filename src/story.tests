@@ -29,7 +29,16 @@ test "a chain may pass through lines that send nothing" {
     == [:before, :independent, :before, :chosen, :after, :independent, :after]
 
   expect story.timeline.order.lines == [0, 2, 3, 4, 1, 5, 6]
-  expect [1, 2, 3, 4, 5, 6].filter(place => story.follows_previous(place)) == [1, 2, 3, 6]
+  expect [1, 2, 3, 4, 5, 6].filter(place => story.follows(place, place - 1)) == [1, 2, 3, 6]
+}
+
+test "a line may follow one that's far above it, whatever lies between them" {
+  story = Story.of(logs_of(["1 send=q, 3 idle", "2 idle, 4 recv=q, 5 send=r", "6 recv=r"]))
+  expect story.timeline.order.lines == [0, 2, 1, 3, 4, 5]
+  expect [1, 2, 3, 4, 5].filter(place => story.follows(place, above: 0)) == [2, 3, 4, 5]
+
+  // These lines share a cause with a:2, but that's above it, and orders nothing.
+  expect not story.follows(each(3, 4, 5), above: 2)
 }
 
 test "a retry's influence is followed through other machines and other retries" {

@@ -1,9 +1,11 @@
 // The command. It reads the logs and prints the result, and is the only module that uses ports.
 import cli
 import io
+import system
 import ./fields
 import ./formats { BadOption, Format, Given }
 import ./links { TwoSenders }
+import ./listing { Query }
 import ./logs { BadLine, Logs }
 import ./order { Loop }
 import ./report
@@ -17,6 +19,7 @@ import ./words { Prefixes }
 data Options {
   files: Files,
   line: Text?,  // mark what could have influenced this line, and what was independent of it
+  matches: List<cli.AnyText>,  // list only the lines whose text contains TEXT, and the chosen line
   send: Prefix = "send=",  // how a word starts if it names a message that was sent
   recv: Prefix = "recv=",  // how a word starts if it names a message that was received
   time: List<Text>,  // how one log writes its times, such as '*[%d/%b/%Y:%H:%M:%S %z]' or %s
@@ -27,7 +30,8 @@ data Options {
   where not send.starts_with(recv) and not recv.starts_with(send),
     "neither of --send and --recv may start with the other",
     json.is_empty() or fields.name_for(send) != fields.name_for(recv),
-    "--json needs --send and --recv to name different fields"
+    "--json needs --send and --recv to name different fields",
+    matches.all(each => not each.text().is_empty()), "--match needs a text that isn't empty"
 
 type Files = List<cli.File> where it.size > 0
 type Prefix = Text where it.words().first() == it, "has to be one word"
@@ -35,6 +39,7 @@ type Prefix = Text where it.words().first() == it, "has to be one word"
 Options is cli.Cli {
   files as "LOG",
   line as "-l --line LOG:NUMBER",
+  matches as "--match TEXT",
   send as "--send PREFIX",
   recv as "--recv PREFIX",
   time as "--time LOG=PATTERN",
@@ -122,7 +127,9 @@ fn run(options: Options) {
   merged = merge(all)
   report.write_warnings(merged, warn)
 
-  io.with_stdout(add => report.write_timeline(merged, chosen, add)) catch e {
+  // An argument's bytes are escaped if they aren't UTF-8, and a line's aren't.
+  query = Query { texts: options.matches.map(each => system.raw_name_bytes(each.text())), chosen }
+  io.with_stdout(add => report.write_timeline(merged, query, add)) catch e {
     fail Failure { outcome: :lost_output, message: "the timeline is incomplete: {e.text()}" }
   }
 }

@@ -4,6 +4,7 @@ import unicode
 import ./formats { Format }
 import ./influence { Relation }
 import ./links { Doubt, TwoSenders }
+import ./listing { Query }
 import ./logs { BadLine, Cut, Logs }
 import ./order { Loop }
 import ./stamps { Precision }
@@ -11,34 +12,39 @@ import ./story { Story, is_chained }
 import ./warnings
 
 // Passes the timeline to `add`, a row at a time. If a line is chosen, each row begins with its
-// relation to that line.
-pub fn write_timeline<E>(merged: Story, chosen: Size?, add: fn([u8]) fails E) {
+// relation to that line. The layout and the counts are those of every line, listed or not.
+pub fn write_timeline<E>(merged: Story, query: Query, add: fn([u8]) fails E) {
   layout = Layout.of(merged)
-  relations = chosen.map(line => merged.relations_to(line))
-  for place, line in merged.timeline.order.lines {
+  relations = query.chosen.map(line => merged.relations_to(line))
+  places = query.places_in(merged)
+  for row, place in places {
+    line = merged.timeline.order.lines[place]
     if relations is some(all) { add(all[line].name.pad_end(relation_width)) }
-    add("{gutter(merged, place)} {layout.row(merged, line)}\n")
+    add("{gutter(merged, places, row)} {layout.row(merged, line)}\n")
   }
 
   lines = merged.logs.lines.size.with_noun("line")
   sources = merged.logs.names.size.with_noun("log")
   add("\n# {lines} from {sources}. {layout.nudged.with_commas()} nudged forward.\n")
   add("# | must follow the row above.  ~ has no chain to the row above, and may have come first.\n")
-  if chosen is some(line) and relations is some(all) {
+  if query.chosen is some(line) and relations is some(all) {
     add(influence_summary(label(merged.logs, line), all))
   }
+
+  if not query.texts.is_empty() { add("# Showing {places.size.with_commas()} of {lines}.\n") }
 }
 
 // A listing has to put one row above another, so this says whether that order means anything.
-fn gutter(merged: Story, place: Size) -> Str {
-  spec listed = merged.timeline.order.lines
-  require place < merged.logs.lines.size
+fn gutter(merged: Story, places: [Size], row: Size) -> Str {
+  spec lines = merged.timeline.order.lines
+  require row < places.size and places[row] < merged.logs.lines.size
+  require row == 0 or places[row - 1] < places[row]
   claim (result == "|")
-    == (place > 0 and is_chained(merged.logs.lines, listed[place - 1], listed[place]))
+    == (row > 0 and is_chained(merged.logs.lines, lines[places[row - 1]], lines[places[row]]))
 
-  claim (result == "~") == (place > 0 and result != "|")
+  claim (result == "~") == (row > 0 and result != "|")
 
-  if place == 0 { " " } else if merged.follows(place, place - 1) { "|" } else { "~" }
+  if row == 0 { " " } else if merged.follows(places[row], places[row - 1]) { "|" } else { "~" }
 }
 
 const relation_width = "independent ".size

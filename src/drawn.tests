@@ -127,7 +127,24 @@ pub table Format | time: Str                 | year: Str | zone: Str | field: St
 
 pub data Formats { a: Format = :usual, b: Format = :usual, c: Format = :usual }
 
-pub data Options { order: LogOrder, choice: u8?, formats: Formats }
+// Texts for --match. Some are in few lines, and some only in what a row has outside a line's text.
+pub table Search | text: Str {
+  untimed        | "  more"
+  sender         | "send"
+  receiver       | "recv"
+  comma          | "p,q"
+  spaced         | "job 1"
+  bracket        | "("
+  dash           | "-"
+  other_case     | "Work"
+  wildcard       | "w.*k"
+  date           | "2027"
+  name           | "a:1"
+}
+
+type Searches = List<Search> where it.size <= 2
+
+pub data Options { order: LogOrder, choice: u8?, formats: Formats, searches: Searches }
 
 pub fn Options.format_of(self, machine: Machine) -> Format {
   match machine {
@@ -150,6 +167,8 @@ pub fn Options.arguments(self, steps: [Step]) -> Text {
       if values[at] != "" { arguments.add(" --{option} '{machine.name}={values[at]}'") }
     }
   }
+
+  for search in @searches { arguments.add(" --match '{search.text}'") }
 
   chosen = @chosen(steps) else return arguments
   "{arguments} --line {label(steps, chosen)}"

@@ -172,14 +172,24 @@ fn summary(rows: [Row], chosen: Size?) -> Text {
     + "# independent: {independent} had no chain to or from it.\n"
 }
 
+// No drawn text has a byte that a row would replace, so it's enough to look at what the row shows.
+fn is_wanted(steps: [Step], options: Options, at: Size) -> Bool {
+  options.searches.is_empty()
+    or options.chosen(steps) == at
+    or options.searches.any(search => options.text_of(steps, at).contains(search.text))
+}
+
+fn listed_in(steps: [Step], output: Str) -> List<Size> { named_in(steps, output.cut_text("\n#").0) }
+
 // Lines that tie may be listed either way, so this checks the order that was printed, and then
 // expects the exact text for that order.
 fn expect_timeline(steps: [Step], options: Options, output: Str) {
   chosen = options.chosen(steps)
   leads = chains(steps)
   rows = rows_of(steps, chosen)
-  listed = named_in(steps, output.cut_text("\n#").0)
-  expect listed.sorted() == List<Size>.filled_by(steps.size, at => at)
+  listed = listed_in(steps, output)
+  expect listed.sorted()
+    == List<Size>.filled_by(steps.size, at => at).filter(at => is_wanted(steps, options, at))
   expect listed.map(at => rows[at].time).is_sorted()
 
   nudge_width = rows.map(row => row.nudge.size).max() else 0
@@ -196,7 +206,12 @@ fn expect_timeline(steps: [Step], options: Options, output: Str) {
     expected.add("  {row.label.pad_end(label_width)}  {options.text_of(steps, at)}\n")
   }
 
-  expect output == "{expected}\n{summary(rows, chosen)}"
+  expected.add("\n{summary(rows, chosen)}")
+  if not options.searches.is_empty() {
+    expected.add("# Showing {listed.size} of {lines_text(steps.size)}.\n")
+  }
+
+  expect output == expected
 }
 
 // There's one for each word that leaves a quote open, receives what nobody sent, or repeats an
@@ -332,9 +347,10 @@ fn expect_answer(steps: [Step], options: Options, ran: CommandResult) {
   }
 }
 
-// The steps are run in the usual format, and then in those that were drawn.
-fn expect_model(steps: [Step], options: Options) {
+// The steps are run in the usual format, then in those that were drawn, and then with --match.
+fn expect_model(steps: [Step], narrowed: Options) {
   scenarios.run(main.main, autostart: false, () => {
+    options = Options { ..narrowed, searches: [] }
     usual = Options { ..options, formats: Formats {} }
     (as_usual, as_drawn) = (run_steps(steps, usual), run_steps(steps, options))
     expect_answer(steps, usual, as_usual)
@@ -344,6 +360,13 @@ fn expect_model(steps: [Step], options: Options) {
     expect named_in(steps, as_drawn.stdout) == named_in(steps, as_usual.stdout)
     expect named_in(steps, as_drawn.stderr.trim_prefix(cut_warnings(steps, options)))
       == named_in(steps, as_usual.stderr.trim_prefix(cut_warnings(steps, usual)))
+
+    // Nor may --match.
+    as_narrowed = run_steps(steps, narrowed)
+    expect_answer(steps, narrowed, as_narrowed)
+    expect as_narrowed.stderr == as_drawn.stderr
+    expect listed_in(steps, as_narrowed.stdout)
+      == listed_in(steps, as_drawn.stdout).filter(at => is_wanted(steps, narrowed, at))
   })
 }
 

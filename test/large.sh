@@ -24,6 +24,18 @@ grep -qxF '# before: 500,000 lines could have influenced m00:5001.' out
 grep -qxF '# after: 499,999 lines could have been influenced by it.' out
 head -n 1000000 out | awk '$NF != "send=" NR { print "out of order: " $0; exit 1 }'
 
+# Half a million hidden lines lie between these rows, and the chains through them are still found.
+sed -n '1p; 500001p; 1000000,$p' out > expected
+echo '# Showing 3 of 1,000,000 lines.' >> expected
+"$PROGRAM" $(ls -r m??) --line m00:5001 --match 'recv=0 ' --match send=1000000 > narrowed 2> err
+cmp expected narrowed
+
+# Nor does each of many rows cost a search of the whole timeline.
+grep -F '0 send=' out > expected
+"$PROGRAM" $(ls -r m??) --line m00:5001 --match '0 send=' > narrowed 2> err
+head -n 100000 narrowed | cmp expected -
+[ "$(tail -n 1 narrowed)" = '# Showing 100,000 of 1,000,000 lines.' ]
+
 # If the first line answers the last, the loop takes in every line, but its report stays short.
 echo '2027-01-06T10:00:00Z send=0' >> m99
 code=0

@@ -30,6 +30,11 @@ for link in soft hard; do
   [ "$(cat err)" = "cause: $link is the same file as slow" ]
 done
 
+# A text that isn't UTF-8 is matched byte for byte, and so is a part of a character.
+printf '2027-01-06T10:00:00Z caf\351\ncaf\303\251\ncaf\350\n' > bytes
+"$PROGRAM" bytes --match "$(printf '\351')" --match "$(printf 'f\303')" > out
+[ "$(grep -o 'bytes:.' out | paste -sd ' ')" = 'bytes:1 bytes:2' ]
+
 # Output that was lost is never reported as a success.
 if [ -w /dev/full ]; then
   code=0

@@ -29,15 +29,29 @@ pub fn follows(causes: [List<Size>], causal: Order, place: Size, above: Size) ->
 
   var marked = List<Bool>()  // Whether a chain reaches each place between the two.
   for between in above + 1..place {
-    marked.push(is_led_to(causes[causal.lines[between]], causal, above, marked))
+    invariant are_marks(causes, causal, above, marked) and marked.size == between - above - 1
+
+    marked.push(is_led_to(causes, causal, above, marked))
   }
 
-  is_led_to(causes[causal.lines[place]], causal, above, marked)
+  is_led_to(causes, causal, above, marked)
 }
 
-// Whether one of these causes is at `above`, or at a place below it that's marked.
-fn is_led_to(direct: [Size], causal: Order, above: Size, marked: [Bool]) -> Bool {
-  direct.any(cause => {
+spec fn are_marks(causes: [List<Size>], causal: Order, above: Int, marked: [Bool]) -> Bool {
+  0 <= above and above + marked.size + 1 < causal.lines.size and every at, is_marked in marked {
+    is_marked == precedes(causes, causal.lines[above], causal.lines[above + 1 + at])
+  }
+}
+
+// The mark for the next place, given those of all the places between `above` and it.
+fn is_led_to(causes: [List<Size>], causal: Order, above: Size, marked: [Bool]) -> Bool {
+  proved require is_causal(causes, causal) and are_marks(causes, causal, above, marked)
+  claim result == precedes(causes, causal.lines[above], causal.lines[above + 1 + marked.size])
+
+  line = causal.lines[above + 1 + marked.size]
+  proof by_last_step(causes, causal.lines[above], line)
+
+  causes[line].any(cause => {
     gap = causal.places[cause] - above
     gap == 0 or (gap > 0 and marked[gap - 1])
   })

@@ -49,6 +49,29 @@ If a message was sent again, as in a retry, the logs don't say which send a rece
 that has a chain only by way of a later send is marked `uncertain`. Don't rule it out as a cause or
 an effect. The mark is cautious, and may also fall on a line that couldn't have been either.
 
+## Listing only some lines
+
+    $ cause web.log api.log db.log --match req-7 --match res-7 --match vacuum
+      2027-01-06T09:59:59.900Z          db.log:1   vacuum started
+    ~ 2027-01-06T10:00:00.100Z          web.log:1  POST /checkout send=req-7
+    | 2027-01-06T10:00:00.310Z          api.log:1  charging order 7 recv=req-7
+    | 2027-01-06T10:00:00.350Z          db.log:4   vacuum finished
+    ~ 2027-01-06T10:00:00.390Z          api.log:3  query failed recv=err-1 send=res-7
+    | 2027-01-06T10:00:00.460Z          web.log:3  500 Internal Server Error recv=res-7
+
+    # 10 lines from 3 logs. 2 nudged forward.
+    # | must follow the row above.  ~ has no chain to the row above, and may have come first.
+    # Showing 6 of 10 lines.
+
+`--match TEXT` lists the lines whose text contains any TEXT that's given, and the line chosen by
+`--line`. A line's text is what its row shows after the log's name and line number, but as it was
+logged. It's compared byte for byte, so case matters, nothing is a wildcard, and JSON isn't decoded.
+TEXT can't be empty.
+
+Every line is still merged, so the times, nudges, columns, counts, warnings and exit code are as
+without the option, even if nothing is listed. `|` and `~` are about the row that's printed above,
+and a chain may pass through lines that aren't listed, as it does from api.log:1 to db.log:4 here.
+
 ## When the logs contradict each other
 
     $ cause web.log api-shuffled.log db.log
@@ -217,6 +240,11 @@ run can be called contradictory.
   rotated between a first try and its retry breaks this.
 - Each line is one moment. A line that logs both a request and its reply, as `send=q recv=r`, isn't.
 
+These are proved of `--match`, given its texts as bytes:
+- Each line that contains one or is chosen is picked once, and no other is. With none, every line is.
+- The lines that are picked keep the timeline's order.
+- The mark for a row is `|` just when a chain leads to it from the row above, through any lines.
+
 The proofs about lines begin after the time is split from the text, and stop before anything is
 printed. They take Stet's library to work as its authors say. These are only tested, by examples and
 by comparing the whole command's output with a slow model:
@@ -225,6 +253,8 @@ by comparing the whole command's output with a slow model:
 - Finding an identifier that may be cut short.
 - Just which lines a retry makes `uncertain`, beyond those that have to be.
 - Printing each row with its own time, nudge and marks, and the counts under the timeline.
+- Printing just the lines that `--match` picks, and that it changes no time, nudge, `--line` word,
+  column, count or warning.
 - Printing the warnings, and that they leave the timeline alone.
 - The words of the refusals, the reason for each step of a loop, and the exit codes.
 
@@ -232,11 +262,12 @@ The model draws up to 12 lines in three logs, given in any order, with or withou
 have fractions, offsets with and without a space, stray bytes before a time, blank lines, lines with
 no time, clocks that are ten minutes apart, and last lines with no newline. A line has up to three
 sends and three receipts, which may be quoted or bracketed, and may end with placeholders or an open
-quote. Each set of logs is run in the usual format, and again with each log in one of seven. Another
-test writes drawn identifiers with any punctuation and three pairs of prefixes, and expects to read
-just those back. A JSON line with any one byte changed is compared with the library's reading of it.
+quote. Each set of logs is run in the usual format, and again with each log in one of seven, and then
+with up to two texts for `--match`. Another test writes drawn identifiers with any punctuation and
+three pairs of prefixes, and expects to read just those back. A JSON line with any one byte changed
+is compared with the library's reading of it.
 
 Examples alone test the options `--send` and `--recv`, bad options and patterns, `%Q`, the turn of a
 year, lines of a JSON log that aren't objects, a log that's given twice, damaged times, control
-characters and lost output. Scripts run a million lines through the built program, in the usual format
-and in four others.
+characters, a text for `--match` that's empty or isn't UTF-8, and lost output. Scripts run a million
+lines through the built program, in the usual format, in four others and with `--match`.

@@ -27,6 +27,12 @@ pub fn follows(causes: [List<Size>], causal: Order, place: Size, above: Size) ->
   proved require is_causal(causes, causal)
   claim result == precedes(causes, causal.lines[above], causal.lines[place])
 
+  // Without --match, every row asks about its neighbor, and such a chain can have only one step.
+  if above + 1 == place {
+    proof by_last_step(causes, causal.lines[above], causal.lines[place])
+    return causes[causal.lines[place]].has(causal.lines[above])
+  }
+
   var marked = List<Bool>()  // Whether a chain reaches each place between the two.
   for between in above + 1..place {
     invariant are_marks(causes, causal, above, marked) and marked.size == between - above - 1

@@ -93,7 +93,8 @@ fn Layout.row(self, merged: Story, line: Size) -> Text {
   if @nudge_width > 0 { row.add(" {@nudge(merged, line).pad_start(@nudge_width)}") }
   row.add("  {unicode.pad_end(label(merged.logs, line), @label_width)}")
   row.add("  {printable(merged.logs.lines[line].text)}")
-  row.trim_end()
+  row.truncate(row.trim_end().size)  // Returning the trimmed text would copy every row.
+  row
 }
 
 // Lists the loop's lines, with the reason why each has to come before the next.

@@ -201,14 +201,15 @@ These can give a wrong story too, and may get no warning:
 These are proved of each log that's accepted:
 - Every line that isn't blank is kept once, in order, with its own line number.
 - A line's sends and receipts are just those that the words of its text name, by the rules above for
-  quotes, brackets, end marks and placeholders. Each word whose quote is never closed is counted.
-- A JSON object's are just those that its values name, by their fields or their words. Taking the
-  object apart into values is only tested. No line is read as JSON unless its log's format says so.
+  quotes, brackets, end marks and placeholders. Each word whose quote is never closed is found, for
+  its warning.
+- A line that's read as JSON sends and receives just what its fields and strings name. Recognizing
+  a JSON object and taking it apart are only tested. No line is read as JSON without `--json`.
 - `--line` finds the line with the log's name and the number that were given, if there is one.
 
-These are proved of the formats that `--time`, `--year`, `--zone` and `--json` give, if they're accepted:
-- Each option's value is in the format of the log with the longest name that fits.
-- No log's format differs from the usual one except as that log's own options say.
+These are proved of `--time`, `--year`, `--zone` and `--json`, if they're accepted:
+- Each option is recorded for the log that it names, or the longest name if several fit.
+- A log gets no setting but those of its own options.
 
 These are proved of the merge, for any lines once they've been read:
 - A receipt is placed after the first send of its message, and its time is no earlier.
@@ -217,38 +218,40 @@ These are proved of the merge, for any lines once they've been read:
 - No time moves back, and none could be earlier without breaking the rules above.
 - A line is marked `before`, `after` or `|` if a chain of messages and log order shows it, and never
   otherwise.
-- No line is marked `uncertain` unless a message was sent again.
+- No line is marked `uncertain` unless some message was sent again.
 - The merge refuses an identifier if two machines send it, and never otherwise.
 - Logs that contradict each other get no timeline. Each step of a reported loop is a message or the
   order of one log, and the loop has at most two lines of each machine.
-- It finds every receipt with no send and every later line that sends a message again, for the
-  warnings, and mistakes nothing else for one.
-- The same holds for the logs that name no message, and for each log's first nudge of ten minutes or
-  more. Each is found once.
+- Four kinds of warning are found wherever they apply, and nowhere else: a receipt with no send, a
+  later line that sends a message again, a log that names no message, and a log's first nudge of ten
+  minutes or more.
 - The merge finishes, and neither it nor the marking crashes, unless memory runs out.
 
 Those rules take a receipt to follow the first send. src/history.stet proves that this does no harm,
 whichever send each receipt really answered and whatever the clocks said:
-- The marks `before`, `after` and `|` are true of what really happened.
+- If `before`, `after` or `|` says that one line came before another, it really did.
 - No logged messages carried anything between the chosen line and one that's marked `independent`.
 - The order of the rows is one that could have happened.
 - Logs of something that really happened are never called contradictory.
 
-Those four need the logs to be faithful in two ways. If they aren't, a mark can be wrong, and a real
+Those four need the logs to be faithful in three ways. If they aren't, a mark can be wrong, and a real
 run can be called contradictory.
+- Each log's lines are in the order that they happened. Threads that write to one log late or out of
+  turn break this.
 - If any send of a message is logged, so is the one that each receipt answered. A log that was
   rotated between a first try and its retry breaks this.
 - Each line is one moment. A line that logs both a request and its reply, as `send=q recv=r`, isn't.
 
-These are proved of `--match`, given its texts as bytes:
-- Each line that contains one or is chosen is picked once, and no other is. With none, every line is.
+These are proved of `--match`, once its texts have been read:
+- A line is picked just when its text contains a TEXT or `--line` chose it, and is picked only once.
+  Without `--match`, every line is picked.
 - The lines that are picked keep the timeline's order.
-- The mark for a row is `|` just when a chain leads to it from the row above, through any lines.
+- A row is marked `|` just when a chain leads to it from the row above, even through hidden lines.
 
 The proofs about lines begin after the time is split from the text, and stop before anything is
 printed. They take Stet's library to work as its authors say. These are only tested, by examples and
 by comparing the whole command's output with a slow model:
-- Splitting off and reading the times, and refusing a log that doesn't open with one.
+- That each line gets its own time and its whole text, and which logs are refused as they're read.
 - That each log is read in its own format, and that the format changes no time, nudge, order or mark.
 - Finding an identifier that may be cut short.
 - Just which lines a retry makes `uncertain`, beyond those that have to be.

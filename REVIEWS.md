@@ -45,3 +45,63 @@ it says so. The worst come first.
    to `2027-01-06T10:0`, or text such as `2027-01-06 09:00-17:00 opening hours`.
 8. **`--match 'order 7 '` misses a line that ends with `order 7`,** and without the space it also lists
    `order 77`. So no text picks out just that order.
+
+## 2027-01-07, at 7113eed
+
+**One bug found.** This review looked where the one above didn't. What was tried, on the built program:
+- 20,000 random sets of up to seven logs against a separate model that does tell `uncertain` from
+  `independent`, as 9,000 of them needed. It also checked the counts, four kinds of warning, each step
+  of a loop and its reason, and refusals for two senders. All agreed.
+- 20,000 random patterns, with codes in any order and damaged lines, against regular expressions.
+  500,000 JSON lines, most of them damaged and some 700 levels deep, against Python's reader. All agreed.
+- Input and output that stall for two minutes, pipes that don't block, a named pipe with a late
+  writer, signals while reading and writing, and a full or closed standard error. Nothing was lost
+  without a failing exit.
+- A log of 4.4 GB, a million warnings, 500,000 retries of one message, a loop among a million lines,
+  15,000 logs with options of their own, and 100 MB of zero bytes. Each took under 4 seconds.
+- Options that are repeated, or have tabs, commas, dashes or bytes that aren't UTF-8.
+
+### Bug: `--recv`, `--send` and `--time` never match a byte that isn't UTF-8
+Such a value is accepted, and then isn't found in a log that has it. This affects logs in an older
+encoding, such as Latin-1 or GBK, whose prefixes or dates aren't plain ASCII. In bash:
+
+    printf '2027-01-06T10:00:05Z send=m\n' > a.log
+    printf '2027-01-06T10:00:01Z re\xe7u=m send=r\n' > b.log
+    cause a.log b.log --recv $'re\xe7u=' --line a.log:1
+
+- **Right answer:** b.log:1 receives `m`, so it's listed second, nudged by 4 s and marked `after`.
+  That's what's printed if the log and the option have `reçu=` in UTF-8. The word starts with the very
+  bytes that were given, and `--match $'re\xe7u='` finds it. Refusing the option would be safe too.
+- **What it did:** it listed the receipt above its send and called it `independent`, with no warning
+  and exit code 0. That breaks rules 1 and 8 of NOTES.md. `--send $'envoy\xe9='` misses its sends too.
+
+A pattern has the same fault, but there it refuses the log:
+
+    printf '06/01/2027 \xe0 10:00:00 ok\n' > f.log
+    cause f.log --time $'f.log=%d/%m/%Y \xe0 %H:%M:%S'
+
+- **Right answer:** one row, at 2027-01-06T10:00:00Z. README.md says that anything in a pattern but
+  `%` matches itself.
+- **What it did:** it exited with 2, saying `f.log:1: a log has to begin with a timestamp that fits …`.
+
+### More gaps for the owner to decide
+Each was seen, and gets no warning unless it says so. The worst come first.
+
+1. **A repeated `--send`, `--recv` or `--line` silently drops the earlier one.** Someone whose logs have
+   two styles may well give `--send send= --recv recv= --send tx= --recv rx=`. Then `recv=m tx=j` is
+   listed above `send=m tx=k`, and called `independent` of it. The other options add up or are refused.
+2. **More missed links, in common formats.** These are missed, silently if the log names another message:
+   logfmt's `msg="recv=m ok"`, Docker's wrapping of a JSON line as `"log":"{\"recv\":\"m\"}\n"`, and
+   `"recv":{"id":"m"}`.
+3. **A list in brackets keeps its `[`.** So an empty list, as Go or Python prints it, is a message:
+   `send=[]` is linked to `recv=[]`, and a line with both is called a contradiction. `send=[m]` misses
+   `recv=m`, though that gets a warning.
+4. **With the pattern `%s`, any line that starts with a number has a time.** A continuation line
+   `8589934592 bytes read` loses its number and moves to the year 2242, with all that follows it.
+   `3 rows affected` loses its `3`. If anything is nudged, the warning blames the zone.
+5. **A relay that passes an identifier on,** with `recv=m send=m`, is called contradictory if the first
+   sender's log isn't given. If it is given, the logs are refused for having two senders.
+6. **Lines that are joined.** A log whose lines end with a bare CR is one line, so a request and its
+   reply are called a contradiction. If a crash leaves half a line and then zero bytes, the next line
+   is joined to it and loses its time.
+7. **An offset with a mark after it is text.** `2027-01-06 11:00:00 +0100: started` is read as 11:00 UTC.

@@ -13,6 +13,7 @@ test named {
   `{"send":"a recv=b"}`                                   => "a recv=b / "
   `{"Send":"a","resend":"b","send=":"c","recv=d":"e"}`    => " / "
   `{"a":"x\nsend=m,","b":["recv=\"job 1\""]}`             => "m / job 1"
+  `{"a":"call(send=m)","b":"msg=\"recv=n ok\""}`          => "m / n"
   `{"a":"send=","b":"m","c":"recv='n","d":"o'"}`          => " / "
 }
 

@@ -132,3 +132,60 @@ test "nor do they with --send and --recv" with scenarios {
 
   expect run_logs(a, b, "--send tx: --recv rx:") == CommandResult { stdout: expected }
 }
+
+test "a message may open a quoted value" with scenarios {
+  a = "2027-01-06T10:00:05Z level=info msg=\"send=m to b\"\n"
+  b = "2027-01-06T10:00:01Z level=info msg=\"recv=m ok\"\n"
+  expected = """
+    chosen        2027-01-06T10:00:05Z      a.log:1  level=info msg="send=m to b"
+    after       | 2027-01-06T10:00:05Z +4s  b.log:1  level=info msg="recv=m ok"
+
+    # 2 lines from 2 logs. 1 nudged forward.
+    {legend}
+    # before: 0 lines could have influenced a.log:1.
+    # after: 1 line could have been influenced by it.
+    # independent: 0 lines had no chain to or from it.
+
+    """
+
+  expect run_logs(a, b, "--line a.log:1") == CommandResult { stdout: expected }
+}
+
+test "or a call, but only a word's first prefix is read" with scenarios {
+  a = """
+    2027-01-06T10:00:05Z call(tx:m)
+    2027-01-06T10:00:08Z Job\{tx:"job 1"} tx:f(rx:r)
+
+    """
+
+  b = """
+    2027-01-06T10:00:01Z prx:m x,rx:m
+    2027-01-06T10:00:02Z got[rx:m]
+    2027-01-06T10:00:06Z take(rx:'job 1')
+    2027-01-06T10:00:09Z tx:r
+
+    """
+
+  expected = """
+      2027-01-06T10:00:01Z      b.log:1  prx:m x,rx:m
+    ~ 2027-01-06T10:00:05Z      a.log:1  call(tx:m)
+    | 2027-01-06T10:00:05Z +3s  b.log:2  got[rx:m]
+    ~ 2027-01-06T10:00:08Z      a.log:2  Job\{tx:"job 1"} tx:f(rx:r)
+    | 2027-01-06T10:00:08Z +2s  b.log:3  take(rx:'job 1')
+    | 2027-01-06T10:00:09Z      b.log:4  tx:r
+
+    # 6 lines from 2 logs. 2 nudged forward.
+    {legend}
+
+    """
+
+  expect run_logs(a, b, "--send tx: --recv rx:") == CommandResult { stdout: expected }
+}
+
+test "such a message gets the same warnings as any other" with scenarios {
+  ran = run_logs("2027-01-06T10:00:01Z call(send='job 1)\ncall(send=m", "")
+  expect ran.stderr.lines() == [
+    "cause: warning: a.log:2 ends with no newline, so m may be cut short",
+    "cause: warning: a.log:1 has an identifier with no closing quote, so it is ignored",
+  ]
+}

@@ -23,11 +23,9 @@ spec fn Prefixes.of(self, role: Role) -> [u8] {
   if role is :send { @send.bytes } else { @receive.bytes }
 }
 
-// The word has only openers up to `at`, and then the prefix.
+// A prefix counts at the start of a word, or directly after an opener anywhere in it.
 spec fn has_prefix(word: [u8], at: Int, prefix: [u8]) -> Bool {
-  0 <= at < word.size
-    and word[at..].starts_with(prefix)
-    and every front in 0..at { is_opener(word[front]) }
+  0 <= at < word.size and word[at..].starts_with(prefix) and (at == 0 or is_opener(word[at - 1]))
 }
 
 spec fn has_no_prefix_before(word: [u8], prefixes: Prefixes, end: Int) -> Bool {

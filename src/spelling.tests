@@ -28,6 +28,7 @@ table Piece | written: Str {
   tab       | "\t"
   send      | " send=x "
   receipt   | " rx:x"
+  call      | "(recv=x"
 }
 
 type Pieces = List<Piece> where it.size <= 4
@@ -42,8 +43,23 @@ fn marks_text(marks: Marks, set: Str) -> Text {
   marks.map(mark => "{Char(set[Int(mark) % set.size])}").join("")
 }
 
-data Mention { front: Marks, is_send: Bool, pieces: Pieces, quote: Quote?, back: Marks }
+// Text in front of an opener. It has no prefix that counts.
+table Lead | written: Str {
+  nothing  | ""
+  field    | "msg="
+  called   | "f(x).y"
+  longer   | "resend=x"
+  listed   | "x,rx:x"
+}
+
+data Mention { lead: Lead, front: Marks, is_send: Bool, pieces: Pieces, quote: Quote?, back: Marks }
 type Mentions = List<Mention> where it.size <= 4
+
+// The word up to its identifier.
+fn Mention.opening(self, style: Style) -> Text {
+  lead = if @front.is_empty() { "" } else { @lead.written }
+  "{lead}{marks_text(@front, openers)}{if @is_send { style.send } else { style.receive }}"
+}
 
 // The pieces, changed as little as will let them be written with this quote or with none.
 fn Mention.id(self) -> Text {
@@ -59,13 +75,12 @@ fn Mention.id(self) -> Text {
 }
 
 fn Mention.written(self, style: Style) -> Text {
-  prefix = if @is_send { style.send } else { style.receive }
   quote = @quote?.mark else ""
 
   // A quote that directly followed the prefix would open an identifier.
   var back = marks_text(@back, closers)
   if @quote is none and @id() == "" { back = back.trim_start_chars(ascii_set(`"'`)) }
-  "{marks_text(@front, openers)}{prefix}{quote}{@id()}{quote}{back}"
+  "{@opening(style)}{quote}{@id()}{quote}{back}"
 }
 
 fn ids_of(mentions: [Mention], is_send: Bool) -> List<Text> {
@@ -96,8 +111,7 @@ test "a quote that's never closed loses its own word, and no other" (
 ) {
   text = before.map(mention => mention.written(style)).join(" ")
   id = Mention { ..open, quote }.id().replace(" ", "_")
-  prefix = if open.is_send { style.send } else { style.receive }
-  unclosed = "{marks_text(open.front, openers)}{prefix}{quote.mark}{id}"
+  unclosed = "{open.opening(style)}{quote.mark}{id}"
   received = ids_of(before, false) + ["last"]
   expect_ids("{text} {unclosed} {style.receive}last", style, ids_of(before, true), received)
 }

@@ -104,9 +104,11 @@ and 3 if the output couldn't be written. Loops, errors and warnings go to standa
   of it. It runs to the next such quote on the line that doesn't follow a backslash. Backslashes stay
   in it, and nothing inside it names another message. If the quote is never closed, that word is
   ignored, with a warning.
-- A word may have any run of `( [ { " '` in front of the prefix, and an unquoted identifier loses any
-  run of `) ] } " ' . , ; :` at its end. So `(send=m)` and `recv=m,` both name `m`, but `a,b` stays
-  whole. A row still shows the line as it was logged.
+- A prefix counts at the start of a word, or directly after any of `( [ { " '` anywhere in it. So
+  `call(send=m)` and `msg="send=m to b"` both send `m`, but `resend=m` and `x,send=m` name nothing.
+  Only the first prefix that counts in a word is read, so `send=f(recv=x)` is just a send.
+- An unquoted identifier loses any run of `) ] } " ' . , ; :` at its end. So `(send=m)` and `recv=m,`
+  both name `m`, but `a,b` stays whole. A row still shows the line as it was logged.
 - An identifier that's empty or just `-` names no message, quoted or not.
 - A line may have several of these words, and its receipts count as coming before its sends.
 - A message may be received many times, or never. A receipt with no send gets a warning.
@@ -181,13 +183,16 @@ A million short lines take up to twice as long in these formats.
 
 "Independent" means that these logs show no chain, so a message that wasn't logged can't be seen.
 These can give a wrong story too, and may get no warning:
-- Two identifiers in one word. `send=a,recv=b` sends `a,recv=b`, and `send="a",recv="b"` only sends `a`.
-- A prefix that follows anything else in its word, as in `call(send=m)`, color codes, or JSON that's
-  read without `--json`. If the log names even one other message, it isn't warned of.
+- Two identifiers in one word. `send=a,recv=b` sends `a,recv=b`, and `send="a",recv="b"` only sends
+  `a`. Nor is the receipt in `call(send=a)(recv=b)` seen.
+- A prefix that follows anything else in its word, as in `call(x,send=m)` or color codes, and the
+  fields of JSON that's read without `--json`. If the log names even one other message, it isn't
+  warned of.
 - Unquoted identifiers that differ only after a space or in their end marks. `send=job 1` is linked
   to `recv=job 2`, and `send=v1.` to `recv=v1`. Escaped quotes, as in `send=\"job 1\"`, don't quote.
 - Other placeholders, such as `null`, which are linked like any identifier.
 - A quote that's left open, if a later one on the line closes it. `send="a recv="b"` sends `a recv=`.
+  A value that ends with a prefix, as in `msg="send="`, leaves one open too.
 - An identifier that was cut short anywhere but at the very end of its log.
 - A wrong zone that causes no nudge of ten minutes, as when a log that's read an hour late only
   receives. Nor is a later line's time read if it's in another format. The marks stay right, but the
@@ -264,11 +269,13 @@ by comparing the whole command's output with a slow model:
 The model draws up to 12 lines in three logs, given in any order, with or without `--line`. They
 have fractions, offsets with and without a space, stray bytes before a time, blank lines, lines with
 no time, clocks that are ten minutes apart, and last lines with no newline. A line has up to three
-sends and three receipts, which may be quoted or bracketed, and may end with placeholders or an open
-quote. Each set of logs is run in the usual format, and again with each log in one of seven, and then
-with up to two texts for `--match`. Another test writes drawn identifiers with any punctuation and
-three pairs of prefixes, and expects to read just those back. A JSON line with any one byte changed
-is compared with the library's reading of it.
+sends and three receipts, which may be quoted, bracketed or inside a call or a quoted value. It may end
+with placeholders, prefixes that don't count or an open quote. Each set of logs is run in the usual
+format, and again with each log in one of seven, and then with up to two texts for `--match`.
+
+Another test writes drawn identifiers with any punctuation and three pairs of prefixes, and expects to
+read just those back. A JSON line with any one byte changed is compared with the library's reading
+of it.
 
 Examples alone test the options `--send` and `--recv`, bad options and patterns, `%Q`, the turn of a
 year, lines of a JSON log that aren't objects, a log that's given twice, damaged times, control

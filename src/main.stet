@@ -20,8 +20,8 @@ data Options {
   files: Files,
   line: Text?,  // mark what could have influenced this line, and what was independent of it
   matches: List<cli.AnyText>,  // list only the lines whose text contains TEXT, and the chosen line
-  send: Prefix = "send=",  // how a word starts if it names a message that was sent
-  recv: Prefix = "recv=",  // how a word starts if it names a message that was received
+  send: Prefix = "send=",  // what comes before the identifier of a message that was sent
+  recv: Prefix = "recv=",  // what comes before the identifier of a message that was received
   time: List<Text>,  // how one log writes its times, such as '*[%d/%b/%Y:%H:%M:%S %z]' or %s
   year: List<Text>,  // the year of one log's first line, if its pattern has a month but no year
   zone: List<Text>,  // the offset of one log's times that have none, such as +01:00

@@ -110,10 +110,10 @@ test "a quote that's never closed loses its own word, and no other" (
   style: Style,
 ) {
   text = before.map(mention => mention.written(style)).join(" ")
-  id = Mention { ..open, quote }.id().replace(" ", "_")
-  unclosed = "{open.opening(style)}{quote.mark}{id}"
+  id = Mention { ..open, quote }.id().replace(" ", "_").replace("\t", "_")
+  unclosed = "{open.opening(style)}{quote.mark}{id}{each(" ", "\t")}"
   received = ids_of(before, false) + ["last"]
-  expect_ids("{text} {unclosed} {style.receive}last", style, ids_of(before, true), received)
+  expect_ids("{text} {unclosed}{style.receive}last", style, ids_of(before, true), received)
 }
 
 // Nothing that these make is quoted, bracketed, a placeholder or followed by an end mark.

@@ -4,7 +4,7 @@ part grammar
 // An identifier stays as bytes. Repairing bad UTF-8 could make two different ones equal.
 pub type MessageId = List<u8>
 
-// How a word starts if it names a message, after any openers. The identifier follows.
+// What comes before a message's identifier, at the start of a word or directly after an opener.
 pub data Prefixes { send: Text = "send=", receive: Text = "recv=" }
 
 pub type Role = send | receipt
@@ -62,18 +62,19 @@ fn word_end(text: [u8], from: Size) -> Size {
   from + text[from..].find_in_or_end(spaces)
 }
 
-// Which prefix the word has, and where that ends. A prefix may itself begin with an opener, so it's
-// looked for before each one is skipped.
+// Which prefix the word has first, and where that ends. A prefix may itself begin with an opener,
+// so it's looked for after each one of a run.
 fn find_prefix(word: [u8], prefixes: Prefixes) -> (Role, Size)? {
   claim match result {
     some((role, end)) => is_first_prefix(word, prefixes, role, end)
     none => has_no_prefix_before(word, prefixes, word.size)
   }
 
-  for at in 0..word.size {
+  var at = 0
+  while at < word.size {
     if word[at..].starts_with(prefixes.send) { return (:send, at + prefixes.send.size) }
     if word[at..].starts_with(prefixes.receive) { return (:receipt, at + prefixes.receive.size) }
-    if not openers.has(word[at]) { break }
+    at += word[at..].find_in_or_end(openers) + 1
   }
 
   none

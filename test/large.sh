@@ -51,9 +51,11 @@ yes '2027-01-06T10:00:00Z recv=ping' | head -n 200000 > receiver
 "$PROGRAM" sender receiver --line receiver:200000 > out 2> err
 grep -qF '# uncertain: 199,999 lines' out
 
-# One line may have 200,000 quoted identifiers, or as many openers, and is still read in one pass.
+# One line may have 200,000 quoted identifiers, or as many openers in a run or spread through a word,
+# and is still read in one pass.
 awk 'BEGIN {
   printf "2027-01-06T10:00:05Z "
+  for (id = 0; id < 200000; id++) printf "send("
   for (id = 0; id < 200000; id++) printf "("
   for (id = 0; id < 200000; id++) printf "send=\"job %d\", ", id
   print "send=\"open"

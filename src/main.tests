@@ -244,3 +244,17 @@ test "input that can't be used is refused" with scenarios {
       == refused("notes:2: a log has to begin with a timestamp, such as 2027-01-06T10:00:00.250Z")
   })
 }
+
+test "--send, --recv and --line may each be given once" with scenarios {
+  (options, name) = each(
+    ("--send send= --send tx=", "--send"),
+    ("--recv=recv= --recv recv=", "--recv"),
+    ("--line web:1 -l web:1", "--line"),
+    ("-l web:1 --line=db:1", "--line"),
+    ("-l web:1 -lweb:2", "--line"),
+  )
+
+  with_logs(() => {
+    expect run_command("web db {options}") == refused("{name} was given twice (see --help)")
+  })
+}

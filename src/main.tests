@@ -258,3 +258,22 @@ test "--send, --recv and --line may each be given once" with scenarios {
     expect run_command("web db {options}") == refused("{name} was given twice (see --help)")
   })
 }
+
+// The options come from the help, so one that's added later is tried too.
+test "an option is refused a second time unless the help says that it can be repeated"
+    with scenarios {
+  with_logs(() => {
+    listed = run_command("--help").stdout
+      .lines()
+      .map(line => "{line.trim()}")
+      .filter(line => line.starts_with("-") and not line.contains("--help"))
+
+    expect not listed.is_empty()
+    for line in listed {
+      name = line.words().first_where(word => word.starts_with("--")) else panic("a long name")
+      ran = run_command("web {name} web:1 {name} web:1")
+      expect (ran == refused("{name} was given twice (see --help)"))
+        != line.contains("can be repeated")
+    }
+  })
+}

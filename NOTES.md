@@ -28,6 +28,7 @@ None.
     of them is read in the usual form, and no slower for their being there.
 14. `--match` never changes a line's time, nudge or relation to the chosen line, and a run without it
     is no slower for its being there.
+15. A repeated option either adds to the earlier one or is refused.
 
 ## Other rules
 - A log has the usual format, or the one that its options describe, as README.md gives them. A later

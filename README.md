@@ -43,7 +43,8 @@ The database's clock is slow, so two of its lines were nudged, by the amounts sh
     # after: 1 line could have been influenced by it.
     # independent: 2 lines had no chain to or from it.
 
-Name the log just as you gave it. To see one group alone, pipe the output to `grep ^before`.
+Give `--line` once, and name the log just as you gave it. To see one group alone, pipe the output to
+`grep ^before`.
 
 If a message was sent again, as in a retry, the logs don't say which send a receipt answered. A line
 that has a chain only by way of a later send is marked `uncertain`. Don't rule it out as a cause or
@@ -99,7 +100,7 @@ and 3 if the output couldn't be written. Loops, errors and warnings go to standa
 - An offset may follow a space, as in `2027-01-06 10:00:00 +0100`, if it does on the log's first line.
 - A later line with no time, as in a stack trace, takes that of the line above. Blank lines are skipped.
 - The word `send=ID` is a send, and `recv=ID` is a receipt. Words end at whitespace. If your logs
-  say `tx:ID` and `rx:ID`, pass `--send tx: --recv rx:`.
+  say `tx:ID` and `rx:ID`, pass `--send tx: --recv rx:`. Each of those is refused if it's given twice.
 - An identifier may be in double or single quotes, as in `send="job 1"`, and the quotes aren't part
   of it. It runs to the next such quote on the line that doesn't follow a backslash. Backslashes stay
   in it, and nothing inside it names another message. If the quote is never closed, that word is
@@ -277,7 +278,7 @@ Another test writes drawn identifiers with any punctuation and three pairs of pr
 read just those back. A JSON line with any one byte changed is compared with the library's reading
 of it.
 
-Examples alone test the options `--send` and `--recv`, bad options and patterns, `%Q`, the turn of a
-year, lines of a JSON log that aren't objects, a log that's given twice, damaged times, control
-characters, a text for `--match` that's empty or isn't UTF-8, and lost output. Scripts run a million
-lines through the built program, in the usual format, in four others and with `--match`.
+Examples alone test the options `--send` and `--recv`, bad or repeated options, bad patterns, `%Q`,
+the turn of a year, lines of a JSON log that aren't objects, a log that's given twice, damaged times,
+control characters, a text for `--match` that's empty or isn't UTF-8, and lost output. Scripts run a
+million lines through the built program, in the usual format, in four others and with `--match`.

@@ -135,7 +135,7 @@ fn run(options: Options) {
 }
 
 fn main() -> u8 {
-  options = cli.read<Options>("cause") catch e { return cli.report(e) }
+  options = cli.read<Options>("cause", reject_repeats: true) catch e { return cli.report(e) }
   run(options) catch failure {
     io.print_error("cause: {failure.message}")
     return failure.outcome.exit_code

@@ -188,3 +188,24 @@ test "--json needs a field for the time, and one each for sends and receipts" wi
   ran = run_logs("", "", "--send id= --recv id: --json a.log=t")
   expect ran.exit_code == 2 and ran.stderr.contains("--json needs --send and --recv to name")
 }
+
+test "a string of brackets names no message, and a call in a string does" with scenarios {
+  a = [`{"t":"2027-01-06T10:00:05Z","send":"[]","msg":"call(send=m)"}`]
+  b = [
+    `{"t":"2027-01-06T10:00:01Z","recv":"[]"}`,
+    `{"t":"2027-01-06T10:00:02Z","log":"msg=\"recv=m ok\""}`,
+  ]
+
+  expected = """
+      2027-01-06T10:00:01Z      b.log:1  {b[0]}
+    ~ 2027-01-06T10:00:05Z      a.log:1  {a[0]}
+    | 2027-01-06T10:00:05Z +3s  b.log:2  {b[1]}
+
+    # 3 lines from 2 logs. 1 nudged forward.
+    {legend}
+
+    """
+
+  expect run_logs(log_of(a), log_of(b), "--json a.log=t --json b.log=t")
+    == CommandResult { stdout: expected }
+}

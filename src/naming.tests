@@ -189,3 +189,34 @@ test "such a message gets the same warnings as any other" with scenarios {
     "cause: warning: a.log:1 has an identifier with no closing quote, so it is ignored",
   ]
 }
+
+test "an empty list names no message" with scenarios {
+  a = """
+    2027-01-06T10:00:05Z poll send=[] recv=[]
+    2027-01-06T10:00:06Z send="[]" send=\{}, send=m
+
+    """
+
+  b = """
+    2027-01-06T10:00:01Z poll recv=[] recv="[]" recv=\{}
+    2027-01-06T10:00:02Z send=[] recv=m
+
+    """
+
+  expected = """
+      2027-01-06T10:00:01Z      b.log:1  poll recv=[] recv="[]" recv=\{}
+    ~ 2027-01-06T10:00:05Z      a.log:1  poll send=[] recv=[]
+    | 2027-01-06T10:00:06Z      a.log:2  send="[]" send=\{}, send=m
+    | 2027-01-06T10:00:06Z +4s  b.log:2  send=[] recv=m
+
+    # 4 lines from 2 logs. 1 nudged forward.
+    {legend}
+
+    """
+
+  expect run_logs(a, b) == CommandResult { stdout: expected }
+}
+
+test "nor is it taken for an identifier that was cut short" with scenarios {
+  expect run_logs("2027-01-06T10:00:05Z send=m send={each("[]", "[")}", "").stderr == ""
+}

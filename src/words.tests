@@ -14,6 +14,9 @@ test sent {
   `send=a,send=b`                    => ["a,send=b"]
   `send=" " send=--`                 => [" ", "--"]
   `call(send=a) <send=b> )send=c`    => ["a"]
+  `send=[]; send=)( send='{[]}'`     => []
+  `send=[m] send=[-] send="[ ]"`     => ["[m", "[-", "[ ]"]
+  `send=[],[] send=<> send="[],"`    => ["[],[", "<>", "[],"]
   `resend=a x,send=b f(resend=c)`    => []
   `resend=a(send=b) f(x)[send=c]`    => ["b", "c"]
   `recv=f(send=a) f(send=g(send=b))` => ["g(send=b"]

@@ -82,14 +82,15 @@ table Wrapping | front: Str | back: Str {
 }
 
 // Words at the end of a line that look as if they named a message.
-pub table Decoy | written: Str                         | unclosed: Int {
-  nothing       | ""                                   | 0
-  dashes        | " send=- recv=-"                     | 0
-  wrapped       | " (send=-), recv=..."                | 0
-  quoted        | ` send="" recv='-'`                  | 0
-  inner         | ` resend=p x,recv=p send=""(recv=p)` | 0
-  open          | ` recv="job 1`                       | 1
-  both_open     | ` send='p recv="p\"`                 | 2
+pub table Decoy | written: Str                            | unclosed: Int {
+  nothing       | ""                                      | 0
+  dashes        | " send=- recv=-"                        | 0
+  wrapped       | " (send=-), recv=..."                   | 0
+  quoted        | ` send="" recv='-'`                     | 0
+  lists         | ` send=[] recv=[], send="{}" recv='()'` | 0
+  inner         | ` resend=p x,recv=p send=""(recv=p)`    | 0
+  open          | ` recv="job 1`                          | 1
+  both_open     | ` send='p recv="p\"`                    | 2
 }
 
 // One line of one machine's log.

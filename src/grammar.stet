@@ -99,12 +99,18 @@ pub spec fn are_mentions_of(text: [u8], prefixes: Prefixes, found: [Mention]) ->
   are_mentions_before(text, prefixes, found, text.size)
 }
 
+spec fn is_bracket(byte: u8) -> Bool { byte is '(' | ')' | '[' | ']' | '{' | '}' }
+
+// It's a dash, or has nothing but brackets, as an empty identifier does too.
+spec fn is_placeholder(id: [u8]) -> Bool {
+  id == "-" or every byte in id { is_bracket(byte) }
+}
+
 // `named` has each identifier of this role that isn't a placeholder, and nothing else.
 pub spec fn are_ids_of(found: [Mention], role: Role, named: [MessageId]) -> Bool {
   every id: MessageId {
     named.has(id)
-      == (not id.is_empty()
-        and id != "-"
+      == (not is_placeholder(id)
         and any mention in found { mention.role == role and mention.id == id })
   }
 }

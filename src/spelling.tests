@@ -15,20 +15,24 @@ table Quote | mark: Str {
 }
 
 // A part of an identifier.
-table Piece | written: Str {
-  letter    | "a"
-  accented  | "é"
-  dash      | "-"
-  comma     | ","
-  bracket   | ")"
-  backslash | `\`
-  double    | `"`
-  single    | "'"
-  space     | " "
-  tab       | "\t"
-  send      | " send=x "
-  receipt   | " rx:x"
-  call      | "(recv=x"
+table Piece  | written: Str {
+  letter     | "a"
+  accented   | "é"
+  dash       | "-"
+  comma      | ","
+  bracket    | ")"
+  opened     | "["
+  empty_set  | "\{}"
+  empty_call | "()"
+  closed     | "]"
+  backslash  | `\`
+  double     | `"`
+  single     | "'"
+  space      | " "
+  tab        | "\t"
+  send       | " send=x "
+  receipt    | " rx:x"
+  call       | "(recv=x"
 }
 
 type Pieces = List<Piece> where it.size <= 4
@@ -85,7 +89,7 @@ fn Mention.written(self, style: Style) -> Text {
 
 fn ids_of(mentions: [Mention], is_send: Bool) -> List<Text> {
   ids = mentions.filter(mention => mention.is_send == is_send).map(mention => mention.id())
-  ids.filter(id => id != "" and id != "-")
+  ids.filter(id => id != "-" and id.chars.any(c => c is not '(' | ')' | '[' | ']' | '{' | '}'))
 }
 
 fn expect_ids(text: Str, style: Style, sent: [Text], received: [Text]) {

@@ -110,7 +110,8 @@ and 3 if the output couldn't be written. Loops, errors and warnings go to standa
   Only the first prefix that counts in a word is read, so `send=f(recv=x)` is just a send.
 - An unquoted identifier loses any run of `) ] } " ' . , ; :` at its end. So `(send=m)` and `recv=m,`
   both name `m`, but `a,b` stays whole. A row still shows the line as it was logged.
-- An identifier that's empty or just `-` names no message, quoted or not.
+- An identifier that's empty, just `-` or made only of the brackets `( ) [ ] { }` names no message,
+  quoted or not. So `send=[]` sends nothing.
 - A line may have several of these words, and its receipts count as coming before its sends.
 - A message may be received many times, or never. A receipt with no send gets a warning.
 - If a machine sends an identifier again, receipts are linked to its first send, with a warning. If
@@ -172,8 +173,8 @@ saving, so if the clocks changed during a log, the times on one side of the chan
 - The top-level FIELD is the time. Its whole string, or its number as written, has to fit the log's
   pattern or else the usual form, or the log is refused. An object without FIELD has no time.
 - At any depth, a field called `send` or `recv` names a message by its whole string or its number as
-  written, or several by a list of those. `""`, `"-"` and other values name none. With `--send tx:`
-  or `--send tx=`, the field is `tx`.
+  written, or several by a list of those. `""`, `"-"`, a string of brackets such as `"[]"` and other
+  values name none. With `--send tx:` or `--send tx=`, the field is `tx`.
 - Every other string value is decoded and read by itself for words like `send=ID`.
 - If a field is repeated, the first gives the time, and all name messages.
 - A line that isn't a JSON object is text with no time. It gets a warning if it starts with `{`.
@@ -186,6 +187,8 @@ A million short lines take up to twice as long in these formats.
 These can give a wrong story too, and may get no warning:
 - Two identifiers in one word. `send=a,recv=b` sends `a,recv=b`, and `send="a",recv="b"` only sends
   `a`. Nor is the receipt in `call(send=a)(recv=b)` seen.
+- A list in brackets, which isn't split. `send=[a,b]` sends `[a,b`, and `send=[m]` doesn't match
+  `recv=m`. Only a JSON field's list, under `--json`, names several messages.
 - A prefix that follows anything else in its word, as in `call(x,send=m)` or color codes, and the
   fields of JSON that's read without `--json`. If the log names even one other message, it isn't
   warned of.

@@ -16,6 +16,7 @@ pub data Mention { start: Size, end: Size, role: Role, form: Form, id: [u8] }
 const spaces = ascii_set_where(c => c.is_space())
 const openers = ascii_set(`([{"'`)
 const closers = ascii_set(`)]}"'.,;:`)
+const brackets = ascii_set(`()[]{}`)
 
 pub fn mentions(text: [u8], prefixes: Prefixes) -> List<Mention> {
   claim are_mentions_of(text, prefixes, result)
@@ -40,8 +41,8 @@ pub fn mentions(text: [u8], prefixes: Prefixes) -> List<Mention> {
   found
 }
 
-// One whose quote is never closed has an empty identifier.
-pub fn Mention.names_message(self) -> Bool { not @id.is_empty() and @id != "-" }
+// It takes more than a dash or an empty list. One whose quote is never closed has no identifier.
+pub fn Mention.names_message(self) -> Bool { @id != "-" and @id.any(c => not brackets.has(c)) }
 
 // The identifiers of the messages that are sent, or of those that are received.
 pub fn ids(found: [Mention], role: Role) -> List<MessageId> {

@@ -118,3 +118,34 @@ test "a date has to be real in the year that it falls in" with scenarios {
   expect rows(run_logs(leap, "", "{syslog} --year a.log=2027"))[2]
     == "| 2028-02-29T00:00:00Z  a.log:3"
 }
+
+test "a comma between fields isn't a fraction" with scenarios {
+  expected = """
+      2027-01-06T10:00:00Z  a.log:1  200,GET
+    | 2027-01-06T10:00:05Z  a.log:2  7 items
+
+    # 2 lines from 1 log. 0 nudged forward.
+    {legend}
+
+    """
+
+  expect run_files([("a.log", "1799229600,200,GET\n1799229605,7 items\n")], "--time a.log=%s,")
+    == CommandResult { stdout: expected }
+}
+
+test "a point still is, and so is a comma under another pattern" with scenarios {
+  a = "2027-01-06 10:00:01.250,404,GET send=m\n2027-01-06 10:00:02,500,PUT\n"
+  b = "1799229600,5;got recv=m\n"
+  expected = """
+      2027-01-06T10:00:01.250Z          a.log:1  404,GET send=m
+    | 2027-01-06T10:00:01.250Z +0.750s  b.log:1  got recv=m
+    ~ 2027-01-06T10:00:02.000Z          a.log:2  500,PUT
+
+    # 3 lines from 2 logs. 1 nudged forward.
+    {legend}
+
+    """
+
+  expect run_logs(a, b, "--time 'a.log=%Y-%m-%d %H:%M:%S,' --time 'b.log=%s;'")
+    == CommandResult { stdout: expected }
+}

@@ -39,6 +39,11 @@ test found {
   "%s", "253402300800"                         => "not real"
   "%s", "99999999999999999999999"              => "not real"
   "%s", "-1"                                   => "no match"
+  "%s.", "1.5.2"                               => "1970-01-01T00:00:01Z5.2"
+  "%s.", "1,5.2"                               => "1970-01-01T00:00:01.500Z2"
+  "%s,", "1.5 up"                              => "no match"
+  "%s ,", "1,5 ,2"                             => "1970-01-01T00:00:01.500Z2"
+  ",%s", ",1,5"                                => "1970-01-01T00:00:01.500Z"
   "%s0", "10"                                  => "no match"
   "%Q", "1799229601250.5"                      => "2027-01-06T10:00:01.250Z.5"
   "é*%s  |", "é*1   |"                         => "1970-01-01T00:00:01Z"
@@ -61,7 +66,7 @@ test "no code may be repeated" {
 
 test "a search finds what trying every start would" (picks: List<u8>) {
   text = picks.map(pick => "12 .|x"[Int(pick) % 6])
-  pattern = Pattern.parse(each("*%s|", "*%Q ", "*  %s|", "*1%s."))
+  pattern = Pattern.parse(each("*%s|", "*%Q ", "*  %s|", "*1%s.", "*%s."))
   matches = List.filled_by(text.size, start => pattern.match_at(text, start))
   expect pattern.find(text) == matches.filter_map(matched => matched).first()
 }

@@ -70,3 +70,23 @@ test "a search finds what trying every start would" (picks: List<u8>) {
   matches = List.filled_by(text.size, start => pattern.match_at(text, start))
   expect pattern.find(text) == matches.filter_map(matched => matched).first()
 }
+
+type Digit = Int where 0 <= it <= 9
+type Digits = List<Digit> where it.size <= 3
+
+fn text_of(drawn: Digits) -> Text { drawn.map(digit => "{digit}").join("") }
+
+// What's expected comes from the drawing, and never from parsing the line.
+test "a time takes nothing from the field after it, whatever separates them" (
+  fraction: Digits,
+  field: Digits,
+) {
+  (pattern, time) = each((plain, "2027-01-06 10:00:01"), ("%s", "1799229601"))
+  (separator, mark) = (each(",", ".", ";", " "), each(",", "."))
+  decimals = if mark == separator { "" } else { text_of(fraction) }
+  rest = "{text_of(field)}{each("", separator, mark)}GET".trim_start()
+  line = "{time}{if decimals == "" { "" } else { mark }}{decimals}{separator}{rest}"
+
+  millis = if decimals.trim_chars("0") == "" { "" } else { ".{decimals.pad_end(3, '0')}" }
+  expect found("{each("", "*")}{pattern}{separator}", line) == "2027-01-06T10:00:01{millis}Z{rest}"
+}

@@ -156,6 +156,8 @@ you gave it, or the longest name if several fit. These recipes can be mixed in o
 
 - A pattern's only code is `%s` or `%Q`, or else it has a month, day, hour, minute and second, and
   perhaps `%Y` and `%z`, each once.
+- If a pattern has `,` or `.` directly after `%S` or `%s`, that character never starts a fraction
+  there, though the other still does. So `%s,` reads `1799229600,200,GET` with the text `200,GET`.
 - It matches at the line's start, and the row shows what follows. If it begins with `*`, the leftmost
   match anywhere counts, and the row shows the whole line.
 - A line with no match has no time. A match that's no real time, such as February 30, refuses the log.
@@ -278,8 +280,8 @@ with placeholders, prefixes that don't count or an open quote. Each set of logs 
 format, and again with each log in one of seven, and then with up to two texts for `--match`.
 
 Another test writes drawn identifiers with any punctuation and three pairs of prefixes, and expects to
-read just those back. A JSON line with any one byte changed is compared with the library's reading
-of it.
+read just those back. One draws times with a separator and a field after them, and expects the field
+whole. A JSON line with any one byte changed is compared with the library's reading of it.
 
 Examples alone test the options `--send` and `--recv`, bad or repeated options, bad patterns, `%Q`,
 the turn of a year, lines of a JSON log that aren't objects, a log that's given twice, damaged times,

@@ -106,10 +106,10 @@ fn Pattern.match_at(self, text: [u8], start: Size) -> Match? {
   from text
 
   var found = Match { end: start }
-  for piece in @pieces {
+  for at, piece in @pieces {
     rest = text[found.end..]
     size = match piece {
-      :code(code) => try found.read(code, rest)
+      :code(code) => try found.read(code, rest, next: @pieces.get(at + 1))
       :spaces(least) if rest.skip(0, " ") >= least => rest.skip(0, " ")
       :literal(byte) if rest.first() == byte => 1
       else => return none
@@ -122,7 +122,7 @@ fn Pattern.match_at(self, text: [u8], start: Size) -> Match? {
 }
 
 // Notes what the code matches at the start of the text, and returns its size.
-fn Match.read(edit self, code: Code, text: [u8]) -> Size? {
+fn Match.read(edit self, code: Code, text: [u8], next: Piece?) -> Size? {
   from text
 
   size = try code.size_in(text)
@@ -142,6 +142,9 @@ fn Match.read(edit self, code: Code, text: [u8]) -> Size? {
   }
 
   if code is not :second | :epoch_second or text.get(size) is not some('.' | ',') { return size }
+
+  // A mark that the pattern asks for next is a separator, and starts no fraction.
+  if next == :literal(text[size]) { return size }
   @fraction = text[size + 1..text.skip(size + 1, digits)]
   if @fraction.is_empty() { size } else { size + 1 + @fraction.size }
 }

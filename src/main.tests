@@ -1,6 +1,7 @@
 // These tests run the real main on a simulated machine.
+import shlex
 import server/scenarios { CommandResult, run_command, write_file }
-import ./commands { refused }
+import ./commands { refused, rows }
 
 const web = """
   2027-01-06T10:00:00.100Z send=q GET /cart
@@ -275,5 +276,55 @@ test "an option is refused a second time unless the help says that it can be rep
       expect (ran == refused("{name} was given twice (see --help)"))
         != line.contains("can be repeated")
     }
+  })
+}
+
+// An argument with these very bytes.
+fn quoted(bytes: [u8]) -> Text { shlex.join([system.decode_file_name(bytes)]) }
+
+test "a prefix may have a byte that isn't UTF-8" with scenarios {
+  prefix = concat(["re", [0xe7], "u="])
+  expected = """
+    chosen        2027-01-06T10:00:05Z      a:1  send=m
+    after       | 2027-01-06T10:00:05Z +4s  b:1  re\u{fffd}u=m send=r
+    """
+
+  with_logs(() => {
+    write_file("a", "2027-01-06T10:00:05Z send=m\n")
+    write_file("b", concat(["2027-01-06T10:00:01Z ", prefix, "m send=r\n"]))
+    ran = run_command("a b --recv {quoted(prefix)} --line a:1")
+    expect rows(ran).join("\n") == expected and ran.stderr == ""
+  })
+}
+
+test "one prefix may not start with the other's bytes" with scenarios {
+  with_logs(() => {
+    expect run_command("web --send é= --recv {quoted([0xc3])}")
+      == refused("neither of --send and --recv may start with the other (see --help)")
+  })
+}
+
+test "a pattern may have such a byte, and a refusal shows it as U+FFFD" with scenarios {
+  option = "--time {quoted(concat(["f=%d/%m/%Y ", [0xe0], " %H:%M:%S"]))}"
+  with_logs(() => {
+    write_file("f", concat(["06/01/2027 ", [0xe0], " 10:00:00 ok\n"]))
+    expect rows(run_command("f {option}")) == ["  2027-01-06T10:00:00Z  f:1  ok"]
+
+    write_file("f", concat(["06/01/2027 ", each([0xe1], "\u{fffd}".bytes), " 10:00:00 ok\n"]))
+    expect run_command("f {option}")
+      == refused("f:1: a log has to begin with a timestamp that fits %d/%m/%Y \u{fffd} %H:%M:%S")
+  })
+}
+
+// Valid JSON is UTF-8, but an argument is escaped for this character as it is for a stray byte.
+test "a JSON time's field is matched by its bytes" with scenarios {
+  field = "t\u{10fee7}"
+  with_logs(() => {
+    write_file("j", "\{\"{field}\":\"2027-01-06T10:00:00Z\"}\n")
+    expect run_command("j --json j={quoted(field)}").exit_code == 0
+    expect run_command("j --json j={quoted(['t', 0xe7])}") == refused(
+      "j:1: a log has to begin with a timestamp, such as 2027-01-06T10:00:00.250Z, "
+        + "in the JSON field t\u{fffd}"
+    )
   })
 }

@@ -35,6 +35,12 @@ printf '2027-01-06T10:00:00Z caf\351\ncaf\303\251\ncaf\350\n' > bytes
 "$PROGRAM" bytes --match "$(printf '\351')" --match "$(printf 'f\303')" > out
 [ "$(grep -o 'bytes:.' out | paste -sd ' ')" = 'bytes:1 bytes:2' ]
 
+# So are a prefix and a pattern.
+printf '06/01/2027 \340 10:00:01 re\347u=m\n' > latin
+"$PROGRAM" fast latin --recv "$(printf 're\347u=')" \
+  --time "latin=%d/%m/%Y $(printf '\340') %H:%M:%S" > out
+grep -qF '| 2027-01-06T10:00:05Z +4s  latin:1' out
+
 # Output that was lost is never reported as a success.
 if [ -w /dev/full ]; then
   code=0

@@ -328,3 +328,37 @@ test "a JSON time's field is matched by its bytes" with scenarios {
     )
   })
 }
+
+// What text in some encoding may hold. An argument escapes the third as well as a stray byte.
+type Glyph = accented | replacement | private_use | stray(u8)
+type Glyphs = List<Glyph> where it.size <= 4
+
+fn Glyph.bytes(self) -> List<u8> {
+  match self {
+    :accented => concat(["é"])
+    :replacement => concat(["\u{fffd}"])
+    :private_use => concat(["\u{10fee7}"])
+    :stray(byte) => [byte | 0x80]
+  }
+}
+
+test "an option finds the bytes that it was given, and no others" (given: Glyphs, other: Glyphs)
+    with scenarios {
+  (own, others) = (given.flat_map(glyph => glyph.bytes()), other.flat_map(glyph => glyph.bytes()))
+  logged = each(own, others)
+  is_same = logged == own
+  argument = quoted(concat([own, "="]))
+  with_logs(() => {
+    write_file("own", concat(["2027-01-06T10:00:03Z ", logged, "=m\n"]))
+    write_file("early", "2027-01-06T10:00:01Z recv=m\n")
+    write_file("late", "2027-01-06T10:00:05Z send=m\n")
+    expect run_command("own early --send {argument}").stdout.contains("+2s  early:1") == is_same
+    expect run_command("own late --recv {argument}").stdout.contains("+2s  own:1") == is_same
+
+    text = quoted(concat(["<", own, ">"]))
+    write_file("timed", concat(["<", logged, ">1\n"]))
+    expect (run_command("timed --time timed={text}%s").exit_code == 0) == is_same
+    expect run_command("timed --time 'timed=*%s' --match {text}").stdout.contains("timed:1")
+      == is_same
+  })
+}

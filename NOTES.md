@@ -5,7 +5,7 @@ None.
 
 ## Rules that must always hold
 1. A receipt never comes before its send, either in the listing or by its time, wherever in a word
-   README.md's rules find them.
+   README.md's rules find them, and whatever bytes their prefixes have.
 2. Each machine's lines stay in the order of its log, even if its clock went backward.
 3. Every line is in the timeline exactly once. With `--match`, each line that matches or is chosen is
    listed once, and no other is.
@@ -71,7 +71,8 @@ None.
   identifiers stay different.
 - `--json` is refused if `--send` and `--recv` would have the same field, as `id=` and `id:` do.
 - A leap second is read as the second after it, so the lines that follow may be nudged.
-- Identifiers are compared byte for byte.
+- Identifiers are compared byte for byte, and so is the FIELD of `--json`.
+- `--send` and `--recv` are refused if the bytes of one start with those of the other.
 - A prefix may itself begin with a bracket or a quote. It still has to start its word or follow
   another, so `--send '(id='` isn't found in `call(id=m)`.
 - What follows a closing quote, up to the next whitespace, is ignored. A word whose quote is never

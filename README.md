@@ -101,6 +101,8 @@ and 3 if the output couldn't be written. Loops, errors and warnings go to standa
 - A later line with no time, as in a stack trace, takes that of the line above. Blank lines are skipped.
 - The word `send=ID` is a send, and `recv=ID` is a receipt. Words end at whitespace. If your logs
   say `tx:ID` and `rx:ID`, pass `--send tx: --recv rx:`. Each of those is refused if it's given twice.
+- A log needn't be UTF-8. `--send`, `--recv` and `--time` match the very bytes that you give, as in
+  bash's `--recv $'re\xe7u='` for a Latin-1 log. Bytes that aren't UTF-8 are shown as U+FFFD.
 - An identifier may be in double or single quotes, as in `send="job 1"`, and the quotes aren't part
   of it. It runs to the next such quote on the line that doesn't follow a backslash. Backslashes stay
   in it, and nothing inside it names another message. If the quote is never closed, that word is
@@ -212,8 +214,9 @@ These can give a wrong story too, and may get no warning:
 These are proved of each log that's accepted:
 - Every line that isn't blank is kept once, in order, with its own line number.
 - A line's sends and receipts are just those that the words of its text name, by the rules above for
-  quotes, brackets, end marks and placeholders. Each word whose quote is never closed is found, for
-  its warning.
+  where a prefix counts, quotes, brackets, end marks and placeholders. That holds for prefixes of any
+  bytes, though getting those from the command line is only tested. Each word whose quote is never
+  closed is found, for its warning.
 - A line that's read as JSON sends and receives just what its fields and strings name. Recognizing
   a JSON object and taking it apart are only tested. No line is read as JSON without `--json`.
 - `--line` finds the line with the log's name and the number that were given, if there is one.
@@ -281,9 +284,10 @@ format, and again with each log in one of seven, and then with up to two texts f
 
 Another test writes drawn identifiers with any punctuation and three pairs of prefixes, and expects to
 read just those back. One draws times with a separator and a field after them, and expects the field
-whole. A JSON line with any one byte changed is compared with the library's reading of it.
+whole. One draws bytes that needn't be UTF-8 for `--send`, `--recv`, `--time` and `--match`. A JSON
+line with any one byte changed is compared with the library's reading of it.
 
-Examples alone test the options `--send` and `--recv`, bad or repeated options, bad patterns, `%Q`,
-the turn of a year, lines of a JSON log that aren't objects, a log that's given twice, damaged times,
-control characters, a text for `--match` that's empty or isn't UTF-8, and lost output. Scripts run a
-million lines through the built program, in the usual format, in four others and with `--match`.
+Examples alone test bad or repeated options, bad patterns, `%Q`, the turn of a year, lines of a JSON
+log that aren't objects, a log that's given twice, damaged times, control characters, a text for
+`--match` that's empty, and lost output. Scripts run a million lines through the built program, in
+the usual format, in four others and with `--match`.

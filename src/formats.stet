@@ -1,4 +1,5 @@
 // Works out each log's format from the options that describe it.
+import system
 import ./patterns { Pattern }
 import ./stamps { Zone }
 
@@ -6,7 +7,7 @@ pub data Format {
   pattern: Pattern? = none,
   year: Int? = none,  // That of the first line, if the pattern needs one.
   zone: Zone = stamps.utc,
-  time_field: Text? = none,  // A log has one if its lines are JSON objects.
+  time_field: List<u8>? = none,  // A log has one if its lines are JSON objects.
 }
 
 pub table Option | value: Str {
@@ -52,7 +53,8 @@ spec fn Format.follows(self, name: Str, given: Given) -> Bool {
     :time => @pattern is some(pattern) and pattern.written.bytes == value
     :year => @year is some(year) and value.parse_digits(10) == year
     :zone => @zone.written.bytes == value
-    :json => @time_field is some(field) and field.bytes == value
+    :json =>
+      @time_field is some(field) and field == system.raw_name_bytes(given.argument[name.size + 1..])
   }
 }
 
@@ -156,7 +158,7 @@ fn Format.of(name: Str, own: [Given]) -> Format {
       :zone => format.zone = Zone.parse(value)
         else fail given.refusal("expected Z or an offset, such as +0100 or -05:30")
       :json if value.is_empty() => fail given.refusal("expected a field's name")
-      :json => format.time_field = value
+      :json => format.time_field = system.raw_name_bytes(value)
     }
   }
 

@@ -20,7 +20,7 @@ spec fn is_opener(byte: u8) -> Bool { byte is '(' | '[' | '{' | '"' | '\'' }
 spec fn is_closer(byte: u8) -> Bool { byte is ')' | ']' | '}' | '"' | '\'' | '.' | ',' | ';' | ':' }
 
 spec fn Prefixes.of(self, role: Role) -> [u8] {
-  if role is :send { @send.bytes } else { @receive.bytes }
+  if role is :send { @send } else { @receive }
 }
 
 // A prefix counts at the start of a word, or directly after an opener anywhere in it.

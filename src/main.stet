@@ -1,7 +1,7 @@
 // The command. It reads the logs and prints the result, and is the only module that uses ports.
 import cli
 import io
-import system
+import system { raw_name_bytes }
 import ./fields
 import ./formats { BadOption, Format, Given }
 import ./links { TwoSenders }
@@ -27,7 +27,7 @@ data Options {
   zone: List<Text>,  // the offset of one log's times that have none, such as +01:00
   json: List<Text>,  // read one log's lines as JSON objects, which have their time in FIELD
 }
-  where not send.starts_with(recv) and not recv.starts_with(send),
+  where not starts_with_bytes(send, recv) and not starts_with_bytes(recv, send),
     "neither of --send and --recv may start with the other",
     json.is_empty() or fields.name_for(send) != fields.name_for(recv),
     "--json needs --send and --recv to name different fields",
@@ -35,6 +35,11 @@ data Options {
 
 type Files = List<cli.File> where it.size > 0
 type Prefix = Text where it.words().first() == it, "has to be one word"
+
+// Prefixes are compared as a log will meet them, so half a character can start a whole one.
+fn starts_with_bytes(prefix: Str, other: Str) -> Bool {
+  raw_name_bytes(prefix).starts_with(raw_name_bytes(other))
+}
 
 Options is cli.Cli {
   files as "LOG",
@@ -117,7 +122,9 @@ fn warn(message: Str) { io.print_error("cause: warning: {message}") }
 
 fn run(options: Options) {
   refuse_repeats(options.files)
-  prefixes = Prefixes { send: options.send, receive: options.recv }
+
+  // An argument's bytes are escaped if they aren't UTF-8, and a line's aren't.
+  prefixes = Prefixes { send: raw_name_bytes(options.send), receive: raw_name_bytes(options.recv) }
   all = read_logs(options.files, options.log_formats(), prefixes)
   chosen = options.line.map(label => find_line(all, label))
 
@@ -127,8 +134,7 @@ fn run(options: Options) {
   merged = merge(all)
   report.write_warnings(merged, warn)
 
-  // An argument's bytes are escaped if they aren't UTF-8, and a line's aren't.
-  query = Query { texts: options.matches.map(each => system.raw_name_bytes(each.text())), chosen }
+  query = Query { texts: options.matches.map(each => raw_name_bytes(each.text())), chosen }
   io.with_stdout(add => report.write_timeline(merged, query, add)) catch e {
     fail Failure { outcome: :lost_output, message: "the timeline is incomplete: {e.text()}" }
   }

@@ -1,4 +1,5 @@
 // Reads the patterns that --time gives, and finds the times that fit them.
+import system
 import time
 import ./stamps { BadStamp, Time, Zone }
 
@@ -26,8 +27,10 @@ pub table BadPattern | message: Str {
 
 const digits = ascii_set("0123456789")
 
+// Takes a part of an argument, in which bytes that aren't UTF-8 are escaped.
 pub fn Pattern.parse(written: Str) -> Pattern {
-  var pieces = List<Piece>(), rest = written.trim_prefix("*").bytes
+  unescaped = system.raw_name_bytes(written.trim_prefix("*"))
+  var pieces = List<Piece>(), rest = unescaped[..]
   while not rest.is_empty() {
     (piece, size) = first_piece(rest)
     pieces.push(piece)

@@ -124,7 +124,7 @@ pub fn bad_line_text(name: Str, format: Format, bad: BadLine) -> Text {
     none => ", such as 2027-01-06T10:00:00.250Z"
   }
 
-  place = format.time_field.map(field => ", in the JSON field {field}") else ""
+  place = format.time_field.map(field => ", in the JSON field {printable(field)}") else ""
   "{name}:{bad.number}: {bad.fault.message}{form}{place}"
 }
 

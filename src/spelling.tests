@@ -94,7 +94,11 @@ fn ids_of(mentions: [Mention], is_send: Bool) -> List<Text> {
 
 fn expect_ids(text: Str, style: Style, sent: [Text], received: [Text]) {
   var all = Logs()
-  all.add("a", "2027-01-06T10:00:00Z {text}", Prefixes { send: style.send, receive: style.receive })
+  all.add("a", "2027-01-06T10:00:00Z {text}", Prefixes {
+    send: style.send.bytes,
+    receive: style.receive.bytes,
+  })
+
   expect all.lines[0].sent.map(id => id.utf8_lossy()) == sent
   expect all.lines[0].received.map(id => id.utf8_lossy()) == received
 }

@@ -5,7 +5,8 @@ part grammar
 pub type MessageId = List<u8>
 
 // What comes before a message's identifier, at the start of a word or directly after an opener.
-pub data Prefixes { send: Text = "send=", receive: Text = "recv=" }
+// They're bytes, since a log needn't be UTF-8.
+pub data Prefixes { send: List<u8> = "send=".bytes, receive: List<u8> = "recv=".bytes }
 
 pub type Role = send | receipt
 pub type Form = bare | quoted | unclosed

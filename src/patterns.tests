@@ -74,15 +74,24 @@ test "a search finds what trying every start would" (picks: List<u8>) {
 type Digit = Int where 0 <= it <= 9
 type Digits = List<Digit> where it.size <= 3
 
+table Separator | written: Str {
+  comma         | ","
+  point         | "."
+  semicolon     | ";"
+  space         | " "
+}
+
 fn text_of(drawn: Digits) -> Text { drawn.map(digit => "{digit}").join("") }
 
 // What's expected comes from the drawing, and never from parsing the line.
 test "a time takes nothing from the field after it, whatever separates them" (
   fraction: Digits,
   field: Digits,
+  between: Separator,
+  has_comma: Bool,
 ) {
   (pattern, time) = each((plain, "2027-01-06 10:00:01"), ("%s", "1799229601"))
-  (separator, mark) = (each(",", ".", ";", " "), each(",", "."))
+  (separator, mark) = (between.written, if has_comma { "," } else { "." })
   decimals = if mark == separator { "" } else { text_of(fraction) }
   rest = "{text_of(field)}{each("", separator, mark)}GET".trim_start()
   line = "{time}{if decimals == "" { "" } else { mark }}{decimals}{separator}{rest}"

@@ -1,23 +1,25 @@
-// Runs the whole command on some logs, for the other tests.
-import server/scenarios { CommandResult, run_command, write_file }
+// Runs the real main on a simulated machine. Every test of the whole command goes through here.
+import shlex
+import server/scenarios { CommandResult, run_command }
 import ./main
 
 pub const legend =
   "# | must follow the row above.  ~ has no chain to the row above, and may have come first."
 
-pub fn run_logs(a: Str, b: Str, options: Str = "") -> CommandResult {
-  run_files([("a.log", a), ("b.log", b)], options)
-}
-
-// Each file is a name and its contents.
-pub fn run_files(files: [(Str, Str)], options: Str) -> CommandResult {
+// Each file is a name and its contents. They're given as the logs, in order, and then come the
+// other arguments, which are quoted as in a shell.
+pub fn run_files(files: [(Str, [u8])], arguments: Str = "") -> CommandResult {
   var ran = CommandResult {}
-  scenarios.run(main.main, autostart: false, () => {
-    for (name, contents) in files { write_file(name, contents) }
-    ran = run_command("{files.map(file => file.0).join(" ")} {options}")
+  scenarios.run(main.main, autostart: false, files: files, () => {
+    ran = run_command("{shlex.join(files.map(file => file.0))} {arguments}")
   })
 
   ran
+}
+
+// Most tests need just two logs, which this calls a.log and b.log.
+pub fn run_logs(a: [u8], b: [u8], arguments: Str = "") -> CommandResult {
+  run_files([("a.log", a), ("b.log", b)], arguments)
 }
 
 pub fn refused(message: Str) -> CommandResult {

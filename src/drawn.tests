@@ -118,6 +118,10 @@ pub table LogOrder | written: Str {
   cba              | "c b a"
 }
 
+pub fn LogOrder.machines(self) -> List<Machine> {
+  @written.words().map(name => Machine.from_name(name) else panic("each word names a machine"))
+}
+
 // The formats that a log may be in, and the value of each option that describes one.
 pub table Format | time: Str                 | year: Str | zone: Str | field: Str {
   usual          | ""                        | ""        | ""        | ""
@@ -162,8 +166,9 @@ pub fn Options.chosen(self, steps: [Step]) -> Size? {
   if steps.is_empty() { none } else { Int(try @choice) % steps.size }
 }
 
+// The arguments that follow the names of the logs.
 pub fn Options.arguments(self, steps: [Step]) -> Text {
-  var arguments = "{@order.written}"
+  var arguments = ""
   for machine in Machine.all {
     format = @format_of(machine)
     values = [format.time, format.year, format.zone, format.field]

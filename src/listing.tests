@@ -1,8 +1,7 @@
 // Which lines --match lists, as the whole command shows it.
 import system
-import server/scenarios { CommandResult, run_command, write_file }
+import server/scenarios { CommandResult }
 import ./commands { legend, refused, rows, run_files, run_logs }
-import ./main
 
 test "--match lists only the lines that contain its text" with scenarios {
   a = """
@@ -187,10 +186,7 @@ test "a byte that can't be shown is matched as it was logged" with scenarios {
     ("\u{fffd}", "a:3  lost \u{fffd}"),
   )
 
-  scenarios.run(main.main, autostart: false, () => {
-    write_file("a", log)
-    expect rows(run_command("a --match {text}")) == ["  2027-01-06T10:00:00Z  {row}"]
-  })
+  expect rows(run_files([("a", log)], "--match {text}")) == ["  2027-01-06T10:00:00Z  {row}"]
 }
 
 test "a line's text has no whitespace at its end" with scenarios {

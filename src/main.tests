@@ -1,7 +1,7 @@
-// These tests run the real main on a simulated machine.
+// The command's main jobs: the timeline, --line, contradictions and refusals.
 import shlex
-import server/scenarios { CommandResult, run_command, write_file }
-import ./commands { refused, rows }
+import server/scenarios { CommandResult }
+import ./commands { refused, rows, run_files }
 
 const web = """
   2027-01-06T10:00:00.100Z send=q GET /cart
@@ -14,10 +14,6 @@ const db = """
   2027-01-06T09:59:59.050Z send=r 3 rows
   2027-01-06T10:00:00.200Z vacuum
   """
-
-fn with_logs(scene: fn()) {
-  scenarios.run(main, autostart: false, files: [("web", web), ("db", db)], scene)
-}
 
 test "the timeline puts each receipt after its send" with scenarios {
   expected = """
@@ -32,9 +28,7 @@ test "the timeline puts each receipt after its send" with scenarios {
 
     """
 
-  with_logs(() => {
-    expect run_command("web db") == CommandResult { stdout: expected }
-  })
+  expect run_files([("web", web), ("db", db)]) == CommandResult { stdout: expected }
 }
 
 test "--line marks how each line is related to the chosen one" with scenarios {
@@ -53,11 +47,9 @@ test "--line marks how each line is related to the chosen one" with scenarios {
 
     """
 
-  with_logs(() => {
-    expect run_command("web db --line web:2") == CommandResult { stdout: expected }
-    expect run_command("web db -l web:3")
-      == refused("--line web:3: that line is blank, or isn't in the log")
-  })
+  expect run_files([("web", web), ("db", db)], "--line web:2") == CommandResult { stdout: expected }
+  expect run_files([("web", web), ("db", db)], "-l web:3")
+    == refused("--line web:3: that line is blank, or isn't in the log")
 }
 
 test "a retry isn't called independent of a receipt that may have answered it" with scenarios {
@@ -84,12 +76,9 @@ test "a retry isn't called independent of a receipt that may have answered it" w
 
     """
 
-  with_logs(() => {
-    write_file("a", payer)
-    write_file("b", "2027-01-06T10:00:03Z recv=pay charged")
-    expect run_command("a b --line b:1").stdout == expected
-    expect run_command("a b --line a:2").stdout.contains("uncertain   ~ 2027-01-06T10:00:03Z  b:1")
-  })
+  files: List<(Str, [u8])> = [("a", payer), ("b", "2027-01-06T10:00:03Z recv=pay charged")]
+  expect run_files(files, "--line b:1").stdout == expected
+  expect run_files(files, "--line a:2").stdout.contains("uncertain   ~ 2027-01-06T10:00:03Z  b:1")
 }
 
 test "an offset counts even if a space sets it apart from the time" with scenarios {
@@ -98,24 +87,20 @@ test "an offset counts even if a space sets it apart from the time" with scenari
     | 2027-01-06T10:00:01Z  b:1  recv=m
     """
 
-  with_logs(() => {
-    write_file("a", "2027-01-06 12:00:00 +0200 CEST send=m")
-    write_file("b", "2027-01-06 05:00:01 -05:00 recv=m")
-    expect run_command("a b").stdout.cut_text("\n\n").0 == expected
-  })
+  a = "2027-01-06 12:00:00 +0200 CEST send=m"
+  b = "2027-01-06 05:00:01 -05:00 recv=m"
+  expect run_files([("a", a), ("b", b)]).stdout.cut_text("\n\n").0 == expected
 }
 
 test "--send and --recv choose other words for messages" with scenarios {
-  with_logs(() => {
-    write_file("a", "2027-01-06T10:00:05Z tx:7\n")
-    write_file("b", "2027-01-06T10:00:00Z rx:7 recv=ignored")
-    ran = run_command("a b --send tx: --recv rx:")
-    expect ran.stdout.contains("| 2027-01-06T10:00:05Z +5s  b:1") and ran.stderr == ""
+  a = "2027-01-06T10:00:05Z tx:7\n"
+  b = "2027-01-06T10:00:00Z rx:7 recv=ignored"
+  ran = run_files([("a", a), ("b", b)], "--send tx: --recv rx:")
+  expect ran.stdout.contains("| 2027-01-06T10:00:05Z +5s  b:1") and ran.stderr == ""
 
-    // Each of these would match no word, or make one word both a send and a receipt.
-    options = each("--send=", "--recv 'got '", "--send id --recv id=", "--send id= --recv id")
-    expect run_command("a {options}").exit_code == 2
-  })
+  // Each of these would match no word, or make one word both a send and a receipt.
+  options = each("--send=", "--recv 'got '", "--send id --recv id=", "--send id= --recv id")
+  expect run_files([("a", a)], options).exit_code == 2
 }
 
 test "a contradiction is reported as a loop, with no timeline" with scenarios {
@@ -131,21 +116,17 @@ test "a contradiction is reported as a loop, with no timeline" with scenarios {
 
     """
 
-  with_logs(() => {
-    write_file("a", "2027-01-06T10:00:00Z recv=y\n2027-01-06T10:00:01Z send=x\n")
-    write_file("b", "2027-01-06T10:00:02Z recv=x send=y\n")
-    expect run_command("a b") == CommandResult { exit_code: 1, stderr: expected }
-  })
+  a = "2027-01-06T10:00:00Z recv=y\n2027-01-06T10:00:01Z send=x\n"
+  b = "2027-01-06T10:00:02Z recv=x send=y\n"
+  expect run_files([("a", a), ("b", b)]) == CommandResult { exit_code: 1, stderr: expected }
 }
 
 test "a loop's reason names each message once, and leaves out one that was only sent again"
     with scenarios {
-  with_logs(() => {
-    write_file("a", "2027-01-06T10:00:00Z send=old\nrecv=y send=x send=old send=z send=x")
-    write_file("b", "2027-01-06T10:00:02Z recv=z recv=old recv=x send=y")
-    ran = run_command("a b")
-    expect ran.exit_code == 1 and ran.stderr.contains("\n      sends x and z to\n  b:1")
-  })
+  a = "2027-01-06T10:00:00Z send=old\nrecv=y send=x send=old send=z send=x"
+  b = "2027-01-06T10:00:02Z recv=z recv=old recv=x send=y"
+  ran = run_files([("a", a), ("b", b)])
+  expect ran.exit_code == 1 and ran.stderr.contains("\n      sends x and z to\n  b:1")
 }
 
 test "doubts are warnings, and the timeline is still printed" with scenarios {
@@ -155,52 +136,43 @@ test "doubts are warnings, and the timeline is still printed" with scenarios {
 
     """
 
-  with_logs(() => {
-    write_file("a", "2027-01-06T10:00:00Z send=m recv=x\n2027-01-06T10:00:01Z send=m\n")
-    ran = run_command("a")
-    expect ran.exit_code == 0 and ran.stderr == expected and ran.stdout.contains("a:2  send=m")
-  })
+  ran = run_files([("a", "2027-01-06T10:00:00Z send=m recv=x\n2027-01-06T10:00:01Z send=m\n")])
+  expect ran.exit_code == 0 and ran.stderr == expected and ran.stdout.contains("a:2  send=m")
 }
 
 test "a log that's given alone needn't name a message" with scenarios {
-  with_logs(() => {
-    write_file("a", "2027-01-06T10:00:00Z up")
-    ran = run_command("a")
-    expect ran.exit_code == 0 and ran.stderr == ""
-  })
+  ran = run_files([("a", "2027-01-06T10:00:00Z up")])
+  expect ran.exit_code == 0 and ran.stderr == ""
 }
 
 test "a log can't redraw the terminal" with scenarios {
-  with_logs(() => {
-    write_file("a", concat(["2027-01-06T10:00:00Z a\tb\u{1b}[2J\r", [0xff]]))
-    expect run_command("a").stdout.contains("a:1  a\tb\u{fffd}[2J\u{fffd}\u{fffd}\n")
-  })
+  log = concat(["2027-01-06T10:00:00Z a\tb\u{1b}[2J\r", [0xff]])
+  expect run_files([("a", log)]).stdout.contains("a:1  a\tb\u{fffd}[2J\u{fffd}\u{fffd}\n")
 }
 
 test "nor can its name, or what a warning or a loop quotes from it" with scenarios {
-  with_logs(() => {
-    write_file("a\u{1b}", "2027-01-06T10:00:00Z recv=x\u{1b}\n")
-    ran = run_command("a\u{1b}")
-    expect ran.stdout.starts_with("  2027-01-06T10:00:00Z  a\u{fffd}:1  recv=x\u{fffd}\n")
-    expect ran.stderr == "cause: warning: a\u{fffd}:1 receives x\u{fffd}, which no log sends\n"
+  log = "2027-01-06T10:00:00Z recv=x\u{1b}\n"
+  ran = run_files([("a\u{1b}", log)])
+  expect ran.stdout.starts_with("  2027-01-06T10:00:00Z  a\u{fffd}:1  recv=x\u{fffd}\n")
+  expect ran.stderr == "cause: warning: a\u{fffd}:1 receives x\u{fffd}, which no log sends\n"
 
-    write_file("c\u{1b}", "2027-01-06T10:00:00Z idle")
-    expect run_command("a\u{1b} c\u{1b}").stderr.contains("warning: c\u{fffd} names no message")
+  expect run_files([("a\u{1b}", log), ("c\u{1b}", "2027-01-06T10:00:00Z idle")]).stderr
+    .contains("warning: c\u{fffd} names no message")
 
-    write_file("b", "2027-01-06T10:00:00Z recv=x\u{1b} send=x\u{1b}")
-    expect run_command("b").stderr
-      .contains("b:1  recv=x\u{fffd} send=x\u{fffd}\n      sends x\u{fffd} to\n")
-  })
+  expect run_files([("b", "2027-01-06T10:00:00Z recv=x\u{1b} send=x\u{1b}")]).stderr
+    .contains("b:1  recv=x\u{fffd} send=x\u{fffd}\n      sends x\u{fffd} to\n")
 }
 
 test "nor can a name that a refusal quotes" with scenarios {
   hiding = "a\u{1b}[8m"
-  with_logs(() => {
-    write_file(hiding, "no time")
-    arguments = each("'{hiding}'", "'{hiding}' '{hiding}'", "web --line '{hiding}:1'")
-    ran = run_command(arguments)
-    expect ran.exit_code == 2 and ran.stderr.contains("a\u{fffd}[8m")
-  })
+  (name, log, arguments) = each(
+    (hiding, "no time", ""),
+    (hiding, "no time", "'{hiding}'"),
+    ("web", web, "--line '{hiding}:1'"),
+  )
+
+  ran = run_files([(name, log)], arguments)
+  expect ran.exit_code == 2 and ran.stderr.contains("a\u{fffd}[8m")
 }
 
 test "columns line up, whatever the widths of the nudges and the names" with scenarios {
@@ -210,40 +182,30 @@ test "columns line up, whatever the widths of the nudges and the names" with sce
     | 2027-01-06T10:02:00Z   +1s  db:2
     """
 
-  with_logs(() => {
-    write_file("東京", "2027-01-06T10:02:00Z send=m")
-    write_file("db", "2027-01-06T10:00:00Z recv=m\n2027-01-06T10:01:59Z")
-    expect run_command("東京 db").stdout.cut_text("\n\n").0 == expected
-  })
+  fast = "2027-01-06T10:02:00Z send=m"
+  slow = "2027-01-06T10:00:00Z recv=m\n2027-01-06T10:01:59Z"
+  expect run_files([("東京", fast), ("db", slow)]).stdout.cut_text("\n\n").0 == expected
 }
 
 test "an empty log makes an empty timeline" with scenarios {
-  with_logs(() => {
-    write_file("a", "")
-    expect run_command("a").stdout.starts_with("\n# 0 lines from 1 log.")
-  })
+  expect run_files([("a", "")]).stdout.starts_with("\n# 0 lines from 1 log.")
 }
 
 test "a log that's given under two names is refused" with scenarios {
-  with_logs(() => {
-    write_file("a", "2027-01-06T10:00:00Z up")
-    expect run_command("a ./a --line a:1") == refused("./a is the same file as a")
-  })
+  expect run_files([("a", "2027-01-06T10:00:00Z up")], "./a --line a:1")
+    == refused("./a is the same file as a")
 }
 
 test "input that can't be used is refused" with scenarios {
-  with_logs(() => {
-    write_file("copy", web)
-    write_file("notes", "\nhello")
-    expect run_command("").exit_code == 2
-    expect run_command("web missing") == refused("missing: no such file or folder")
-    expect run_command(each("web web", "web db web")) == refused("web is given twice")
-    expect run_command("web copy")
-      == refused("web:1 and copy:1 both send q, but only one machine may send each identifier")
+  expect run_files([]).exit_code == 2
+  expect run_files([("web", web)], "missing") == refused("missing: no such file or folder")
+  expect run_files([("web", web)], "web") == refused("web is given twice")
+  expect run_files([("web", web), ("db", db)], "web") == refused("web is given twice")
+  expect run_files([("web", web), ("copy", web)])
+    == refused("web:1 and copy:1 both send q, but only one machine may send each identifier")
 
-    expect run_command("notes")
-      == refused("notes:2: a log has to begin with a timestamp, such as 2027-01-06T10:00:00.250Z")
-  })
+  expect run_files([("notes", "\nhello")])
+    == refused("notes:2: a log has to begin with a timestamp, such as 2027-01-06T10:00:00.250Z")
 }
 
 test "--send, --recv and --line may each be given once" with scenarios {
@@ -255,28 +217,25 @@ test "--send, --recv and --line may each be given once" with scenarios {
     ("-l web:1 -lweb:2", "--line"),
   )
 
-  with_logs(() => {
-    expect run_command("web db {options}") == refused("{name} was given twice (see --help)")
-  })
+  expect run_files([("web", web), ("db", db)], options)
+    == refused("{name} was given twice (see --help)")
 }
 
 // The options come from the help, so one that's added later is tried too.
 test "an option is refused a second time unless the help says that it can be repeated"
     with scenarios {
-  with_logs(() => {
-    listed = run_command("--help").stdout
-      .lines()
-      .map(line => "{line.trim()}")
-      .filter(line => line.starts_with("-") and not line.contains("--help"))
+  listed = run_files([], "--help").stdout
+    .lines()
+    .map(line => "{line.trim()}")
+    .filter(line => line.starts_with("-") and not line.contains("--help"))
 
-    expect not listed.is_empty()
-    for line in listed {
-      name = line.words().first_where(word => word.starts_with("--")) else panic("a long name")
-      ran = run_command("web {name} web:1 {name} web:1")
-      expect (ran == refused("{name} was given twice (see --help)"))
-        != line.contains("can be repeated")
-    }
-  })
+  expect not listed.is_empty()
+  for line in listed {
+    name = line.words().first_where(word => word.starts_with("--")) else panic("a long name")
+    ran = run_files([("web", web)], "{name} web:1 {name} web:1")
+    expect (ran == refused("{name} was given twice (see --help)"))
+      != line.contains("can be repeated")
+  }
 }
 
 // An argument with these very bytes.
@@ -289,44 +248,36 @@ test "a prefix may have a byte that isn't UTF-8" with scenarios {
     after       | 2027-01-06T10:00:05Z +4s  b:1  re\u{fffd}u=m send=r
     """
 
-  with_logs(() => {
-    write_file("a", "2027-01-06T10:00:05Z send=m\n")
-    write_file("b", concat(["2027-01-06T10:00:01Z ", prefix, "m send=r\n"]))
-    ran = run_command("a b --recv {quoted(prefix)} --line a:1")
-    expect rows(ran).join("\n") == expected and ran.stderr == ""
-  })
+  a = "2027-01-06T10:00:05Z send=m\n"
+  b = concat(["2027-01-06T10:00:01Z ", prefix, "m send=r\n"])
+  ran = run_files([("a", a), ("b", b)], "--recv {quoted(prefix)} --line a:1")
+  expect rows(ran).join("\n") == expected and ran.stderr == ""
 }
 
 test "one prefix may not start with the other's bytes" with scenarios {
-  with_logs(() => {
-    expect run_command("web --send é= --recv {quoted([0xc3])}")
-      == refused("neither of --send and --recv may start with the other (see --help)")
-  })
+  expect run_files([("web", web)], "--send é= --recv {quoted([0xc3])}")
+    == refused("neither of --send and --recv may start with the other (see --help)")
 }
 
 test "a pattern may have such a byte, and a refusal shows it as U+FFFD" with scenarios {
   option = "--time {quoted(concat(["f=%d/%m/%Y ", [0xe0], " %H:%M:%S"]))}"
-  with_logs(() => {
-    write_file("f", concat(["06/01/2027 ", [0xe0], " 10:00:00 ok\n"]))
-    expect rows(run_command("f {option}")) == ["  2027-01-06T10:00:00Z  f:1  ok"]
+  same = concat(["06/01/2027 ", [0xe0], " 10:00:00 ok\n"])
+  expect rows(run_files([("f", same)], option)) == ["  2027-01-06T10:00:00Z  f:1  ok"]
 
-    write_file("f", concat(["06/01/2027 ", each([0xe1], "\u{fffd}".bytes), " 10:00:00 ok\n"]))
-    expect run_command("f {option}")
-      == refused("f:1: a log has to begin with a timestamp that fits %d/%m/%Y \u{fffd} %H:%M:%S")
-  })
+  other = concat(["06/01/2027 ", each([0xe1], "\u{fffd}".bytes), " 10:00:00 ok\n"])
+  expect run_files([("f", other)], option)
+    == refused("f:1: a log has to begin with a timestamp that fits %d/%m/%Y \u{fffd} %H:%M:%S")
 }
 
 // Valid JSON is UTF-8, but an argument is escaped for this character as it is for a stray byte.
 test "a JSON time's field is matched by its bytes" with scenarios {
   field = "t\u{10fee7}"
-  with_logs(() => {
-    write_file("j", "\{\"{field}\":\"2027-01-06T10:00:00Z\"}\n")
-    expect run_command("j --json j={quoted(field)}").exit_code == 0
-    expect run_command("j --json j={quoted(['t', 0xe7])}") == refused(
-      "j:1: a log has to begin with a timestamp, such as 2027-01-06T10:00:00.250Z, "
-        + "in the JSON field t\u{fffd}"
-    )
-  })
+  log = "\{\"{field}\":\"2027-01-06T10:00:00Z\"}\n"
+  expect run_files([("j", log)], "--json j={quoted(field)}").exit_code == 0
+  expect run_files([("j", log)], "--json j={quoted(['t', 0xe7])}") == refused(
+    "j:1: a log has to begin with a timestamp, such as 2027-01-06T10:00:00.250Z, "
+      + "in the JSON field t\u{fffd}"
+  )
 }
 
 // What text in some encoding may hold. An argument escapes the third as well as a stray byte.
@@ -348,17 +299,19 @@ test "an option finds the bytes that it was given, and no others" (given: Glyphs
   logged = each(own, others)
   is_same = logged == own
   argument = quoted(concat([own, "="]))
-  with_logs(() => {
-    write_file("own", concat(["2027-01-06T10:00:03Z ", logged, "=m\n"]))
-    write_file("early", "2027-01-06T10:00:01Z recv=m\n")
-    write_file("late", "2027-01-06T10:00:05Z send=m\n")
-    expect run_command("own early --send {argument}").stdout.contains("+2s  early:1") == is_same
-    expect run_command("own late --recv {argument}").stdout.contains("+2s  own:1") == is_same
+  log = concat(["2027-01-06T10:00:03Z ", logged, "=m\n"])
+  sending =
+    run_files([("own", log), ("early", "2027-01-06T10:00:01Z recv=m\n")], "--send {argument}")
+  expect sending.stdout.contains("+2s  early:1") == is_same
 
-    text = quoted(concat(["<", own, ">"]))
-    write_file("timed", concat(["<", logged, ">1\n"]))
-    expect (run_command("timed --time timed={text}%s").exit_code == 0) == is_same
-    expect run_command("timed --time 'timed=*%s' --match {text}").stdout.contains("timed:1")
-      == is_same
-  })
+  receiving =
+    run_files([("own", log), ("late", "2027-01-06T10:00:05Z send=m\n")], "--recv {argument}")
+  expect receiving.stdout.contains("+2s  own:1") == is_same
+
+  text = quoted(concat(["<", own, ">"]))
+  timed = concat(["<", logged, ">1\n"])
+  expect (run_files([("timed", timed)], "--time timed={text}%s").exit_code == 0) == is_same
+
+  matching = run_files([("timed", timed)], "--time 'timed=*%s' --match {text}")
+  expect matching.stdout.contains("timed:1") == is_same
 }

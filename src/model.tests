@@ -1,8 +1,8 @@
 // Compares the whole command with a slow model, which is written from SPEC.md and shares no code
 // with the program. It covers the parts that aren't proved: reading the logs, and the printed text.
-import server/scenarios { CommandResult, run_command, write_file }
+import server/scenarios { CommandResult }
+import ./commands { run_files }
 import ./drawn { Formats, Machine, Message, Options, Stamp, Step, Steps, label, log_of }
-import ./main
 
 const nanos_per_second = 1_000_000_000
 const nanos_per_minute = 60 * nanos_per_second
@@ -275,8 +275,8 @@ fn log_warnings(steps: [Step]) -> List<Text> {
 // These come first, in the order that the logs were given. A whole JSON object isn't cut short.
 fn cut_warnings(steps: [Step], options: Options) -> Text {
   var text = ""
-  for name in options.order.written.words() {
-    at = steps.find_last_where(step => step.machine.name == name) else continue
+  for machine in options.order.machines() {
+    at = steps.find_last_where(step => step.machine == machine) else continue
     if options.format_of(steps[at].machine).field != "" { continue }
     if steps[at].ending is :cut and steps[at].last_bare_message() is some(message) {
       text.add("cause: warning: {label(steps, at)} ends with no newline, ")
@@ -318,11 +318,10 @@ fn refusals(steps: [Step], options: Options) -> List<Text> {
 }
 
 fn run_steps(steps: [Step], options: Options) -> CommandResult {
-  for machine in Machine.all {
-    write_file(machine.name, log_of(steps, machine, options.format_of(machine)))
-  }
-
-  run_command(options.arguments(steps))
+  machines = options.order.machines()
+  logs = machines.map(machine => log_of(steps, machine, options.format_of(machine)))
+  files = List<(Str, [u8])>.filled_by(logs.size, at => (machines[at].name, logs[at]))
+  run_files(files, options.arguments(steps))
 }
 
 fn expect_answer(steps: [Step], options: Options, ran: CommandResult) {
@@ -349,25 +348,23 @@ fn expect_answer(steps: [Step], options: Options, ran: CommandResult) {
 
 // The steps are run in the usual format, then in those that were drawn, and then with --match.
 fn expect_model(steps: [Step], narrowed: Options) {
-  scenarios.run(main.main, autostart: false, () => {
-    options = Options { ..narrowed, searches: [] }
-    usual = Options { ..options, formats: Formats {} }
-    (as_usual, as_drawn) = (run_steps(steps, usual), run_steps(steps, options))
-    expect_answer(steps, usual, as_usual)
-    expect_answer(steps, options, as_drawn)
+  options = Options { ..narrowed, searches: [] }
+  usual = Options { ..options, formats: Formats {} }
+  (as_usual, as_drawn) = (run_steps(steps, usual), run_steps(steps, options))
+  expect_answer(steps, usual, as_usual)
+  expect_answer(steps, options, as_drawn)
 
-    // The model allows any order for a tie, and any loop, but the format mustn't decide which.
-    expect named_in(steps, as_drawn.stdout) == named_in(steps, as_usual.stdout)
-    expect named_in(steps, as_drawn.stderr.trim_prefix(cut_warnings(steps, options)))
-      == named_in(steps, as_usual.stderr.trim_prefix(cut_warnings(steps, usual)))
+  // The model allows any order for a tie, and any loop, but the format mustn't decide which.
+  expect named_in(steps, as_drawn.stdout) == named_in(steps, as_usual.stdout)
+  expect named_in(steps, as_drawn.stderr.trim_prefix(cut_warnings(steps, options)))
+    == named_in(steps, as_usual.stderr.trim_prefix(cut_warnings(steps, usual)))
 
-    // Nor may --match.
-    as_narrowed = run_steps(steps, narrowed)
-    expect_answer(steps, narrowed, as_narrowed)
-    expect as_narrowed.stderr == as_drawn.stderr
-    expect listed_in(steps, as_narrowed.stdout)
-      == listed_in(steps, as_drawn.stdout).filter(at => is_wanted(steps, narrowed, at))
-  })
+  // Nor may --match.
+  as_narrowed = run_steps(steps, narrowed)
+  expect_answer(steps, narrowed, as_narrowed)
+  expect as_narrowed.stderr == as_drawn.stderr
+  expect listed_in(steps, as_narrowed.stdout)
+    == listed_in(steps, as_drawn.stdout).filter(at => is_wanted(steps, narrowed, at))
 }
 
 // Most long inputs would be refused. Each of the `with_` functions takes away one reason for

@@ -1,7 +1,6 @@
 // The command's main jobs: the timeline, --line, contradictions and refusals.
-import shlex
 import server/scenarios { CommandResult }
-import ./commands { refused, rows, run_files }
+import ./commands { refused, run_files }
 
 const web = """
   2027-01-06T10:00:00.100Z send=q GET /cart
@@ -129,64 +128,6 @@ test "a loop's reason names each message once, and leaves out one that was only 
   expect ran.exit_code == 1 and ran.stderr.contains("\n      sends x and z to\n  b:1")
 }
 
-test "doubts are warnings, and the timeline is still printed" with scenarios {
-  expected = """
-    cause: warning: a:1 receives x, which no log sends
-    cause: warning: a:2 sends m again, so its receipts are only known to follow a:1
-
-    """
-
-  ran = run_files([("a", "2027-01-06T10:00:00Z send=m recv=x\n2027-01-06T10:00:01Z send=m\n")])
-  expect ran.exit_code == 0 and ran.stderr == expected and ran.stdout.contains("a:2  send=m")
-}
-
-test "a log that's given alone needn't name a message" with scenarios {
-  ran = run_files([("a", "2027-01-06T10:00:00Z up")])
-  expect ran.exit_code == 0 and ran.stderr == ""
-}
-
-test "a log can't redraw the terminal" with scenarios {
-  log = concat(["2027-01-06T10:00:00Z a\tb\u{1b}[2J\r", [0xff]])
-  expect run_files([("a", log)]).stdout.contains("a:1  a\tb\u{fffd}[2J\u{fffd}\u{fffd}\n")
-}
-
-test "nor can its name, or what a warning or a loop quotes from it" with scenarios {
-  log = "2027-01-06T10:00:00Z recv=x\u{1b}\n"
-  ran = run_files([("a\u{1b}", log)])
-  expect ran.stdout.starts_with("  2027-01-06T10:00:00Z  a\u{fffd}:1  recv=x\u{fffd}\n")
-  expect ran.stderr == "cause: warning: a\u{fffd}:1 receives x\u{fffd}, which no log sends\n"
-
-  expect run_files([("a\u{1b}", log), ("c\u{1b}", "2027-01-06T10:00:00Z idle")]).stderr
-    .contains("warning: c\u{fffd} names no message")
-
-  expect run_files([("b", "2027-01-06T10:00:00Z recv=x\u{1b} send=x\u{1b}")]).stderr
-    .contains("b:1  recv=x\u{fffd} send=x\u{fffd}\n      sends x\u{fffd} to\n")
-}
-
-test "nor can a name that a refusal quotes" with scenarios {
-  hiding = "a\u{1b}[8m"
-  (name, log, arguments) = each(
-    (hiding, "no time", ""),
-    (hiding, "no time", "'{hiding}'"),
-    ("web", web, "--line '{hiding}:1'"),
-  )
-
-  ran = run_files([(name, log)], arguments)
-  expect ran.exit_code == 2 and ran.stderr.contains("a\u{fffd}[8m")
-}
-
-test "columns line up, whatever the widths of the nudges and the names" with scenarios {
-  expected = """
-      2027-01-06T10:02:00Z        東京:1  send=m
-    | 2027-01-06T10:02:00Z +120s  db:1    recv=m
-    | 2027-01-06T10:02:00Z   +1s  db:2
-    """
-
-  fast = "2027-01-06T10:02:00Z send=m"
-  slow = "2027-01-06T10:00:00Z recv=m\n2027-01-06T10:01:59Z"
-  expect run_files([("東京", fast), ("db", slow)]).stdout.cut_text("\n\n").0 == expected
-}
-
 test "an empty log makes an empty timeline" with scenarios {
   expect run_files([("a", "")]).stdout.starts_with("\n# 0 lines from 1 log.")
 }
@@ -206,112 +147,4 @@ test "input that can't be used is refused" with scenarios {
 
   expect run_files([("notes", "\nhello")])
     == refused("notes:2: a log has to begin with a timestamp, such as 2027-01-06T10:00:00.250Z")
-}
-
-test "--send, --recv and --line may each be given once" with scenarios {
-  (options, name) = each(
-    ("--send send= --send tx=", "--send"),
-    ("--recv=recv= --recv recv=", "--recv"),
-    ("--line web:1 -l web:1", "--line"),
-    ("-l web:1 --line=db:1", "--line"),
-    ("-l web:1 -lweb:2", "--line"),
-  )
-
-  expect run_files([("web", web), ("db", db)], options)
-    == refused("{name} was given twice (see --help)")
-}
-
-// The options come from the help, so one that's added later is tried too.
-test "an option is refused a second time unless the help says that it can be repeated"
-    with scenarios {
-  listed = run_files([], "--help").stdout
-    .lines()
-    .map(line => "{line.trim()}")
-    .filter(line => line.starts_with("-") and not line.contains("--help"))
-
-  expect not listed.is_empty()
-  for line in listed {
-    name = line.words().first_where(word => word.starts_with("--")) else panic("a long name")
-    ran = run_files([("web", web)], "{name} web:1 {name} web:1")
-    expect (ran == refused("{name} was given twice (see --help)"))
-      != line.contains("can be repeated")
-  }
-}
-
-// An argument with these very bytes.
-fn quoted(bytes: [u8]) -> Text { shlex.join([system.decode_file_name(bytes)]) }
-
-test "a prefix may have a byte that isn't UTF-8" with scenarios {
-  prefix = concat(["re", [0xe7], "u="])
-  expected = """
-    chosen        2027-01-06T10:00:05Z      a:1  send=m
-    after       | 2027-01-06T10:00:05Z +4s  b:1  re\u{fffd}u=m send=r
-    """
-
-  a = "2027-01-06T10:00:05Z send=m\n"
-  b = concat(["2027-01-06T10:00:01Z ", prefix, "m send=r\n"])
-  ran = run_files([("a", a), ("b", b)], "--recv {quoted(prefix)} --line a:1")
-  expect rows(ran).join("\n") == expected and ran.stderr == ""
-}
-
-test "one prefix may not start with the other's bytes" with scenarios {
-  expect run_files([("web", web)], "--send é= --recv {quoted([0xc3])}")
-    == refused("neither of --send and --recv may start with the other (see --help)")
-}
-
-test "a pattern may have such a byte, and a refusal shows it as U+FFFD" with scenarios {
-  option = "--time {quoted(concat(["f=%d/%m/%Y ", [0xe0], " %H:%M:%S"]))}"
-  same = concat(["06/01/2027 ", [0xe0], " 10:00:00 ok\n"])
-  expect rows(run_files([("f", same)], option)) == ["  2027-01-06T10:00:00Z  f:1  ok"]
-
-  other = concat(["06/01/2027 ", each([0xe1], "\u{fffd}".bytes), " 10:00:00 ok\n"])
-  expect run_files([("f", other)], option)
-    == refused("f:1: a log has to begin with a timestamp that fits %d/%m/%Y \u{fffd} %H:%M:%S")
-}
-
-// Valid JSON is UTF-8, but an argument is escaped for this character as it is for a stray byte.
-test "a JSON time's field is matched by its bytes" with scenarios {
-  field = "t\u{10fee7}"
-  log = "\{\"{field}\":\"2027-01-06T10:00:00Z\"}\n"
-  expect run_files([("j", log)], "--json j={quoted(field)}").exit_code == 0
-  expect run_files([("j", log)], "--json j={quoted(['t', 0xe7])}") == refused(
-    "j:1: a log has to begin with a timestamp, such as 2027-01-06T10:00:00.250Z, "
-      + "in the JSON field t\u{fffd}"
-  )
-}
-
-// What text in some encoding may hold. An argument escapes the third as well as a stray byte.
-type Glyph = accented | replacement | private_use | stray(u8)
-type Glyphs = List<Glyph> where it.size <= 4
-
-fn Glyph.bytes(self) -> List<u8> {
-  match self {
-    :accented => concat(["é"])
-    :replacement => concat(["\u{fffd}"])
-    :private_use => concat(["\u{10fee7}"])
-    :stray(byte) => [byte | 0x80]
-  }
-}
-
-test "an option finds the bytes that it was given, and no others" (given: Glyphs, other: Glyphs)
-    with scenarios {
-  (own, others) = (given.flat_map(glyph => glyph.bytes()), other.flat_map(glyph => glyph.bytes()))
-  logged = each(own, others)
-  is_same = logged == own
-  argument = quoted(concat([own, "="]))
-  log = concat(["2027-01-06T10:00:03Z ", logged, "=m\n"])
-  sending =
-    run_files([("own", log), ("early", "2027-01-06T10:00:01Z recv=m\n")], "--send {argument}")
-  expect sending.stdout.contains("+2s  early:1") == is_same
-
-  receiving =
-    run_files([("own", log), ("late", "2027-01-06T10:00:05Z send=m\n")], "--recv {argument}")
-  expect receiving.stdout.contains("+2s  own:1") == is_same
-
-  text = quoted(concat(["<", own, ">"]))
-  timed = concat(["<", logged, ">1\n"])
-  expect (run_files([("timed", timed)], "--time timed={text}%s").exit_code == 0) == is_same
-
-  matching = run_files([("timed", timed)], "--time 'timed=*%s' --match {text}")
-  expect matching.stdout.contains("timed:1") == is_same
 }

@@ -1,6 +1,6 @@
 // The warnings about logs that may give a wrong story, as the whole command prints them.
 import server/scenarios { CommandResult }
-import ./commands { legend, run_logs }
+import ./commands { legend, run_files, run_logs }
 
 fn silent(name: Str) -> Text {
   "cause: warning: {name} names no message, so nothing orders it against the other logs\n"
@@ -82,4 +82,20 @@ test "each log gets that warning once, at its first nudge of 600 seconds or more
   a = "2027-01-06T10:10:00Z send=q\n2027-01-06T09:10:00Z\n2027-01-06T09:00:00Z\n"
   b = "2027-01-06T10:00:00.000000001Z recv=q\n2027-01-06T10:00:00Z\n0000-01-01T00:00:00Z\n"
   expect run_logs(a, b).stderr == nudged("a.log:2") + nudged("b.log:2")
+}
+
+test "doubts are warnings, and the timeline is still printed" with scenarios {
+  expected = """
+    cause: warning: a:1 receives x, which no log sends
+    cause: warning: a:2 sends m again, so its receipts are only known to follow a:1
+
+    """
+
+  ran = run_files([("a", "2027-01-06T10:00:00Z send=m recv=x\n2027-01-06T10:00:01Z send=m\n")])
+  expect ran.exit_code == 0 and ran.stderr == expected and ran.stdout.contains("a:2  send=m")
+}
+
+test "a log that's given alone needn't name a message" with scenarios {
+  ran = run_files([("a", "2027-01-06T10:00:00Z up")])
+  expect ran.exit_code == 0 and ran.stderr == ""
 }

@@ -1,6 +1,7 @@
 // Logs whose times are read by a pattern, as the whole command shows them.
 import server/scenarios { CommandResult }
-import ./commands { legend, refused, rows, run_files, run_logs }
+import ./commands { legend, refused, rows, run_files, run_logs, syslog }
+import ./warned
 
 test "each log's times are read by its own pattern and zone" with scenarios {
   web = "10.0.0.1 - - [06/Jan/2027:05:00:01 -0500] \"GET /cart\" send=q\n"
@@ -59,10 +60,8 @@ test "a log is refused for a match that's no real time, or a first line with non
 
 test "an identifier may be cut short under a pattern too" with scenarios {
   expect run_logs("1 send=m", "", "--time 'a.log={each("%s", "*%s")}'").stderr
-    == "cause: warning: a.log:1 ends with no newline, so m may be cut short\n"
+    == warned.cut_short("a.log:1", "m")
 }
-
-const syslog = "--time 'a.log=%b %d %H:%M:%S'"
 
 test "the year turns with January, and turns back if the clock does" with scenarios {
   a = """

@@ -6,6 +6,9 @@ import ./main
 pub const legend =
   "# | must follow the row above.  ~ has no chain to the row above, and may have come first."
 
+// The option that reads a.log as syslog, which has no year.
+pub const syslog = "--time 'a.log=%b %d %H:%M:%S'"
+
 // Each file is a name and its contents. They're given as the logs, in order, and then come the
 // other arguments, which are quoted as in a shell.
 pub fn run_files(files: [(Str, [u8])], arguments: Str = "") -> CommandResult {

@@ -1,6 +1,6 @@
 // The options that describe one log, as the whole command takes them.
 import server/scenarios { CommandResult }
-import ./commands { refused, rows, run_logs }
+import ./commands { refused, rows, run_logs, syslog }
 
 test "an option is for the longest name that fits" {
   names: List<Text> = each(["a", "a=b", "a=b=c"], ["a=b=c", "a=b", "a"])
@@ -45,8 +45,6 @@ test "a bad pattern is refused" with scenarios {
   expect run_logs("", "", "--time a.log=%s.%f")
     == refused("--time a.log=%s.%f: the codes are %Y, %m, %b, %d, %H, %M, %S, %z, %s and %Q")
 }
-
-const syslog = "--time 'a.log=%b %d %H:%M:%S'"
 
 test "--year is required if the pattern has a month but no year" with scenarios {
   for_other = each("", "--time 'b.log=%m%d %H%M%S' --year b.log=2027")

@@ -1,6 +1,7 @@
 // Logs of JSON lines, as the whole command shows them.
 import server/scenarios { CommandResult }
 import ./commands { legend, refused, rows, run_files, run_logs }
+import ./warned
 
 fn log_of(lines: [Str]) -> Text { lines.join("\n") + "\n" }
 
@@ -56,10 +57,6 @@ test "the first top-level field gives the time, and the prefixes name the fields
     == CommandResult { stdout: expected }
 }
 
-fn not_json(line: Str) -> Text {
-  "cause: warning: {line} is not valid JSON, so it is read as text\n"
-}
-
 test "a line that isn't an object is text, with a warning if it starts like one" with scenarios {
   a = [
     `{"time":"2027-01-06T10:00:01Z","msg":"start"}`,
@@ -79,7 +76,7 @@ test "a line that isn't an object is text, with a warning if it starts like one"
     """
 
   expect run_logs(log_of(a), "2027-01-06T10:00:03Z send=m\n", "--json a.log=time")
-    == CommandResult { stdout: expected, stderr: not_json("a.log:3") }
+    == CommandResult { stdout: expected, stderr: warned.not_json("a.log:3") }
 }
 
 const by_seconds = "--json a.log=t --time a.log=%s"
@@ -167,18 +164,17 @@ test "a loop may pass through logs in any formats" with scenarios {
 test "a whole object isn't cut short, but a broken one may be" with scenarios {
   expect run_logs(each(`{"t":1,"msg":"a send=m"}`, `{"t":1,"send":7}`), "", by_seconds).stderr == ""
   expect run_logs(`{"t":1}` + "\n" + `{"t":2,"msg":"a send=m`, "", by_seconds).stderr
-    == "cause: warning: a.log:2 ends with no newline, so m may be cut short\n" + not_json("a.log:2")
+    == warned.cut_short("a.log:2", "m") + warned.not_json("a.log:2")
 }
 
 test "a quote that a string leaves open gets its warning" with scenarios {
   expect run_logs(`{"t":1,"a":"send=\"m","b":"\" send=n"}`, "", by_seconds).stderr
-    == "cause: warning: a.log:1 has an identifier with no closing quote, so it is ignored\n"
+    == warned.unclosed_quote("a.log:1")
 }
 
 test "another log's lines aren't read as JSON" with scenarios {
   b = log_of(["1970-01-01T00:00:00Z up", `{"t":9,"recv":"m"}`, `{"t":`])
-  expect run_logs(`{"t":1,"send":"m"}`, b, by_seconds).stderr
-    == "cause: warning: b.log names no message, so nothing orders it against the other logs\n"
+  expect run_logs(`{"t":1,"send":"m"}`, b, by_seconds).stderr == warned.silent_log("b.log")
 }
 
 test "--json needs a field for the time, and one each for sends and receipts" with scenarios {

@@ -2,6 +2,7 @@
 import system
 import server/scenarios { CommandResult }
 import ./commands { legend, refused, rows, run_files, run_logs }
+import ./warned
 
 test "--match lists only the lines that contain its text" with scenarios {
   a = """
@@ -147,7 +148,7 @@ test "if nothing matches, the notes and the warnings are still printed" with sce
   ran = run_files([("a.log", "2027-01-06T10:00:01Z got recv=ghost\n")], "--match timeout")
   expect ran == CommandResult {
     stdout: "\n# 1 line from 1 log. 0 nudged forward.\n{legend}\n# Showing 0 of 1 line.\n",
-    stderr: "cause: warning: a.log:1 receives ghost, which no log sends\n",
+    stderr: warned.never_sent("a.log:1", "ghost"),
   }
 }
 

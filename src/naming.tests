@@ -1,6 +1,7 @@
 // Which words name a message, as the whole command shows it.
 import server/scenarios { CommandResult }
 import ./commands { legend, run_logs }
+import ./warned
 
 test "quoted identifiers are compared whole, and without their quotes" with scenarios {
   a = """
@@ -46,7 +47,7 @@ test "identifiers that differ after a space aren't linked" with scenarios {
 
     """
 
-  stderr = "cause: warning: b.log:1 receives job 2, which no log sends\n"
+  stderr = warned.never_sent("b.log:1", "job 2")
   expect run_logs(a, b, "--line b.log:1") == CommandResult { stdout: expected, stderr }
 }
 
@@ -62,12 +63,7 @@ test "placeholders name no message" with scenarios {
 
     """
 
-  stderr = """
-    cause: warning: a.log names no message, so nothing orders it against the other logs
-    cause: warning: b.log names no message, so nothing orders it against the other logs
-
-    """
-
+  stderr = warned.silent_log("a.log") + warned.silent_log("b.log")
   expect run_logs(a, b) == CommandResult { stdout: expected, stderr }
 }
 
@@ -85,12 +81,7 @@ test "an identifier with no closing quote is ignored, with a warning" with scena
 
     """
 
-  stderr = """
-    cause: warning: a.log:2 has an identifier with no closing quote, so it is ignored
-    cause: warning: b.log:2 has an identifier with no closing quote, so it is ignored
-
-    """
-
+  stderr = warned.unclosed_quote("a.log:2") + warned.unclosed_quote("b.log:2")
   expect run_logs(a, b) == CommandResult { stdout: expected, stderr }
 }
 
@@ -184,10 +175,7 @@ test "or a call, but only a word's first prefix is read" with scenarios {
 
 test "such a message gets the same warnings as any other" with scenarios {
   ran = run_logs("2027-01-06T10:00:01Z call(send='job 1)\ncall(send=m", "")
-  expect ran.stderr.lines() == [
-    "cause: warning: a.log:2 ends with no newline, so m may be cut short",
-    "cause: warning: a.log:1 has an identifier with no closing quote, so it is ignored",
-  ]
+  expect ran.stderr == warned.cut_short("a.log:2", "m") + warned.unclosed_quote("a.log:1")
 }
 
 test "an empty list names no message" with scenarios {

@@ -1,6 +1,7 @@
 // How names and text are shown: in columns, and with no control characters.
 import server/scenarios
 import ./commands { run_files }
+import ./warned
 
 test "a log can't redraw the terminal" with scenarios {
   log = concat(["2027-01-06T10:00:00Z a\tb\u{1b}[2J\r", [0xff]])
@@ -11,10 +12,10 @@ test "nor can its name, or what a warning or a loop quotes from it" with scenari
   log = "2027-01-06T10:00:00Z recv=x\u{1b}\n"
   ran = run_files([("a\u{1b}", log)])
   expect ran.stdout.starts_with("  2027-01-06T10:00:00Z  a\u{fffd}:1  recv=x\u{fffd}\n")
-  expect ran.stderr == "cause: warning: a\u{fffd}:1 receives x\u{fffd}, which no log sends\n"
+  expect ran.stderr == warned.never_sent("a\u{fffd}:1", "x\u{fffd}")
 
   expect run_files([("a\u{1b}", log), ("c\u{1b}", "2027-01-06T10:00:00Z idle")]).stderr
-    .contains("warning: c\u{fffd} names no message")
+    .contains(warned.silent_log("c\u{fffd}"))
 
   expect run_files([("b", "2027-01-06T10:00:00Z recv=x\u{1b} send=x\u{1b}")]).stderr
     .contains("b:1  recv=x\u{fffd} send=x\u{fffd}\n      sends x\u{fffd} to\n")

@@ -1,23 +1,17 @@
 // The warnings about logs that may give a wrong story, as the whole command prints them.
 import server/scenarios { CommandResult }
 import ./commands { legend, run_files, run_logs }
-
-fn silent(name: Str) -> Text {
-  "cause: warning: {name} names no message, so nothing orders it against the other logs\n"
-}
+import ./warned
 
 test "a log that names no message gets one warning" with scenarios {
   json = "2027-01-06T10:00:01Z \{\"recv\":\"m\"}\n2027-01-06T10:00:02Z idle\n"
   ran = run_logs("2027-01-06T10:00:03Z send=m\n", json)
-  expect ran.exit_code == 0 and ran.stderr == silent("b.log")
+  expect ran.exit_code == 0 and ran.stderr == warned.silent_log("b.log")
 }
 
 test "a log with no lines gets none, but counts as one of the logs" with scenarios {
-  expect run_logs("2027-01-06T10:00:01Z idle\n", each("", " \n\n")).stderr == silent("a.log")
-}
-
-fn cut(line: Str, id: Str) -> Text {
-  "cause: warning: {line} ends with no newline, so {id} may be cut short\n"
+  expect run_logs("2027-01-06T10:00:01Z idle\n", each("", " \n\n")).stderr
+    == warned.silent_log("a.log")
 }
 
 test "an identifier that may be cut short is still linked, with a warning" with scenarios {
@@ -33,11 +27,11 @@ test "an identifier that may be cut short is still linked, with a warning" with 
     """
 
   expect run_logs(a, "2027-01-06T10:00:02Z recv=req-1")
-    == CommandResult { stdout: expected, stderr: cut("b.log:1", "req-1") }
+    == CommandResult { stdout: expected, stderr: warned.cut_short("b.log:1", "req-1") }
 }
 
 test "that warning comes before a refusal for two senders, or a loop" with scenarios {
-  stderr = cut("b.log:1", "req-1")
+  stderr = warned.cut_short("b.log:1", "req-1")
     + "cause: a.log:1 and b.log:1 both send req-1, but only one machine may send each identifier\n"
 
   expect run_logs("2027-01-06T10:00:01Z send=req-1\n", "2027-01-06T10:00:02Z send=req-1")
@@ -45,22 +39,20 @@ test "that warning comes before a refusal for two senders, or a loop" with scena
 
   ran = run_logs("2027-01-06T10:00:01Z recv=r send=q\n", "2027-01-06T10:00:02Z send=r recv=q")
   expect ran.exit_code == 1 and ran.stdout == ""
-  expect ran.stderr.starts_with(cut("b.log:1", "q") + "cause: the logs contradict each other")
+  expect ran.stderr.starts_with(
+    warned.cut_short("b.log:1", "q") + "cause: the logs contradict each other"
+  )
 }
 
 test "it's given just if the last byte is in a word that names an unquoted identifier"
     with scenarios {
   a = "2027-01-06T10:00:01Z send=m\n"
   b = "2027-01-06T10:00:02Z recv=m\n\n  "
-  expect run_logs(a, b + each("(recv=m),", "recv=m")).stderr == cut("b.log:3", "m")
-  expect run_logs(a, b + "send=x\u{1b}").stderr == cut("b.log:3", "x\u{fffd}")
+  expect run_logs(a, b + each("(recv=m),", "recv=m")).stderr == warned.cut_short("b.log:3", "m")
+  expect run_logs(a, b + "send=x\u{1b}").stderr == warned.cut_short("b.log:3", "x\u{fffd}")
 
   whole = each("recv=m ", "recv=m\r", "recv=m ok", "recv='m'", "send='x recv=m'", "recv=-", "recv=")
   expect run_logs(a, b + whole).stderr == ""
-}
-
-fn nudged(line: Str) -> Text {
-  "cause: warning: {line} was nudged by ten minutes or more, so check each log's time zone\n"
 }
 
 test "a zone's name isn't guessed at, but the nudge that it causes gets a warning" with scenarios {
@@ -74,23 +66,18 @@ test "a zone's name isn't guessed at, but the nudge that it causes gets a warnin
     """
 
   expect run_logs("2027-01-06 11:00:00 CET send=q\n", "2027-01-06 10:00:01 UTC recv=q\n")
-    == CommandResult { stdout: expected, stderr: nudged("b.log:1") }
+    == CommandResult { stdout: expected, stderr: warned.large_nudge("b.log:1") }
 }
 
 test "each log gets that warning once, at its first nudge of 600 seconds or more" with scenarios {
   // This clock goes back by itself, as a local one does in the fall.
   a = "2027-01-06T10:10:00Z send=q\n2027-01-06T09:10:00Z\n2027-01-06T09:00:00Z\n"
   b = "2027-01-06T10:00:00.000000001Z recv=q\n2027-01-06T10:00:00Z\n0000-01-01T00:00:00Z\n"
-  expect run_logs(a, b).stderr == nudged("a.log:2") + nudged("b.log:2")
+  expect run_logs(a, b).stderr == warned.large_nudge("a.log:2") + warned.large_nudge("b.log:2")
 }
 
 test "doubts are warnings, and the timeline is still printed" with scenarios {
-  expected = """
-    cause: warning: a:1 receives x, which no log sends
-    cause: warning: a:2 sends m again, so its receipts are only known to follow a:1
-
-    """
-
+  expected = warned.never_sent("a:1", "x") + warned.sent_again("a:2", "m", first: "a:1")
   ran = run_files([("a", "2027-01-06T10:00:00Z send=m recv=x\n2027-01-06T10:00:01Z send=m\n")])
   expect ran.exit_code == 0 and ran.stderr == expected and ran.stdout.contains("a:2  send=m")
 }

@@ -20,12 +20,12 @@ test "a prefix may have a byte that isn't UTF-8" with scenarios {
   expect rows(ran).join("\n") == expected and ran.stderr == ""
 }
 
-test "one prefix may not start with the other's bytes" with scenarios {
+test "neither of --send and --recv may start with the other's bytes" with scenarios {
   expect run_files([("web", "")], "--send é= --recv {quoted([0xc3])}")
     == refused("neither of --send and --recv may start with the other (see --help)")
 }
 
-test "a pattern may have such a byte, and a refusal shows it as U+FFFD" with scenarios {
+test "a pattern may have a byte that isn't UTF-8, and a refusal shows it as U+FFFD" with scenarios {
   option = "--time {quoted(concat(["f=%d/%m/%Y ", [0xe0], " %H:%M:%S"]))}"
   same = concat(["06/01/2027 ", [0xe0], " 10:00:00 ok\n"])
   expect rows(run_files([("f", same)], option)) == ["  2027-01-06T10:00:00Z  f:1  ok"]

@@ -58,7 +58,7 @@ test "a log is refused for a match that's no real time, or a first line with non
     == refused("a.log:2: a log has to begin with a timestamp that fits %s")
 }
 
-test "an identifier may be cut short under a pattern too" with scenarios {
+test "an identifier that may be cut short gets its warning under a pattern" with scenarios {
   expect run_logs("1 send=m", "", "--time 'a.log={each("%s", "*%s")}'").stderr
     == warned.cut_short("a.log:1", "m")
 }
@@ -89,7 +89,7 @@ test "the year turns with January, and turns back if the clock does" with scenar
     == CommandResult { stdout: expected }
 }
 
-test "no other change of month turns it, and a line with no time is passed over" {
+test "the year turns only from December to January, even across a line with no time" {
   months = ["Nov", "Jan", "Feb", "Dec", "???", "Jan", "Jun", "Dec", "Feb", "Dec", "Jan"]
   a = months.map(month => "{month} 1 00:00:00\n").join("")
   var clock = LogClock(Format { pattern: patterns.Pattern.parse("%b %d %H:%M:%S"), year: 2020 })
@@ -132,7 +132,7 @@ test "a comma between fields isn't a fraction" with scenarios {
     == CommandResult { stdout: expected }
 }
 
-test "a point still is, and so is a comma under another pattern" with scenarios {
+test "a mark after seconds starts a fraction unless the pattern has it there" with scenarios {
   a = "2027-01-06 10:00:01.250,404,GET send=m\n2027-01-06 10:00:02,500,PUT\n"
   b = "1799229600,5;got recv=m\n"
   expected = """

@@ -33,7 +33,7 @@ test "an option for a log that wasn't given is refused" with scenarios {
     == refused("{given}: expected LOG={option.value}, for a log that was given")
 }
 
-test "an option may be given once for each log" with scenarios {
+test "--zone, --time and --json may each be given once for a log" with scenarios {
   (option, value) = each(("--zone", "Z"), ("--time", "%s"), ("--json", "t"))
   once = "{option} a.log={value} {option} b.log={value}"
   expect run_logs("", "", once).exit_code == 0
@@ -53,7 +53,7 @@ test "--year is required if the pattern has a month but no year" with scenarios 
   )
 }
 
-test "it's refused otherwise" with scenarios {
+test "--year is refused unless the pattern has a month but no year" with scenarios {
   time = each("", "--time a.log=%s", "--time a.log=%Y%m%d%H%M%S")
   expect run_logs("", "", "--year a.log=2027 {time}")
     == refused("--year a.log=2027: that's only for a --time pattern that has a month but no year")

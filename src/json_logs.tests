@@ -5,7 +5,7 @@ import ./warned
 
 fn log_of(lines: [Str]) -> Text { lines.join("\n") + "\n" }
 
-test "strings and numbers name messages, and --line marks JSON lines" with scenarios {
+test "JSON strings and numbers name messages, and --line marks JSON lines" with scenarios {
   a = [
     `{"level":"info","time":"2027-01-06T10:00:01Z","send":["job\u00201",9007199254740993],"recv":null}`,
     `{"time":"2027-01-06T10:00:04Z","send":9007199254740992,"recv":"-"}`,
@@ -57,7 +57,8 @@ test "the first top-level field gives the time, and the prefixes name the fields
     == CommandResult { stdout: expected }
 }
 
-test "a line that isn't an object is text, with a warning if it starts like one" with scenarios {
+test "a JSON log reads other lines as text, with a warning if they start like objects"
+    with scenarios {
   a = [
     `{"time":"2027-01-06T10:00:01Z","msg":"start"}`,
     "panic: out of memory",
@@ -81,24 +82,25 @@ test "a line that isn't an object is text, with a warning if it starts like one"
 
 const by_seconds = "--json a.log=t --time a.log=%s"
 
-test "such a line has no time, even if one would fit" with scenarios {
+test "in a JSON log, a line that isn't an object has no time, even if one would fit"
+    with scenarios {
   line = each("9 up", "9", `[{"t":9}]`, `  {"t":9`, "2027-01-06T10:00:09Z up")
   ran = run_logs(log_of([`{"t":1}`, line, "send=m"]), "", by_seconds)
   expect rows(ran)[1] == "| 1970-01-01T00:00:01Z  a.log:2  {line}" and ran.stderr == ""
 }
 
-test "a first line needs the field" with scenarios {
+test "a JSON log's first line needs the time field" with scenarios {
   expect run_logs(each("1 up", `{"t":1`, `{"a":{"t":1}}`, `{}`), "", by_seconds)
     == refused("a.log:1: a log has to begin with a timestamp that fits %s, in the JSON field t")
 }
 
-test "an object may follow stray bytes or an indent" with scenarios {
+test "a JSON object may follow stray bytes or an indent" with scenarios {
   front = each("\u{0}\u{0}", "\u{feff}", " \t")
   ran = run_logs(`{"t":1}` + "\r\n{front}" + `{"t":"2","send":"m"}` + " \r\n", "", by_seconds)
   expect rows(ran)[1].starts_with("| 1970-01-01T00:00:02Z") and ran.stderr == ""
 }
 
-test "the whole of the field has to fit the pattern" with scenarios {
+test "the whole of a JSON time has to fit the pattern" with scenarios {
   time = each(
     "null",
     "true",
@@ -116,13 +118,13 @@ test "the whole of the field has to fit the pattern" with scenarios {
     == refused("a.log:2: the timestamp isn't a valid time that fits %s, in the JSON field t")
 }
 
-test "a * stands for the start of the field, but not for its end" with scenarios {
+test "a pattern's * stands for the start of a JSON time, but not for its end" with scenarios {
   options = "--json a.log=t --time 'a.log=*%s'"
   expect rows(run_logs(`{"t":"at 7"}`, "", options))[0].starts_with("  1970-01-01T00:00:07Z")
   expect run_logs(`{"t":"at 7 or so"}`, "", options).exit_code == 2
 }
 
-test "with no pattern, the whole of it has to be in the usual form" with scenarios {
+test "with no pattern, the whole of a JSON time has to be in the usual form" with scenarios {
   first = `{"t":"2027-01-06T10:00:00Z"}`
   spaced = run_logs(log_of([first, `{"t":"2027-01-06 11:00:01 +0100"}`]), "", "--json a.log=t")
   expect rows(spaced)[1].starts_with("| 2027-01-06T10:00:01Z")
@@ -161,18 +163,18 @@ test "a loop may pass through logs in any formats" with scenarios {
     == CommandResult { exit_code: 1, stderr: expected }
 }
 
-test "a whole object isn't cut short, but a broken one may be" with scenarios {
+test "a whole JSON object isn't cut short, but a broken one may be" with scenarios {
   expect run_logs(each(`{"t":1,"msg":"a send=m"}`, `{"t":1,"send":7}`), "", by_seconds).stderr == ""
   expect run_logs(`{"t":1}` + "\n" + `{"t":2,"msg":"a send=m`, "", by_seconds).stderr
     == warned.cut_short("a.log:2", "m") + warned.not_json("a.log:2")
 }
 
-test "a quote that a string leaves open gets its warning" with scenarios {
+test "a quote that a JSON string leaves open gets a warning" with scenarios {
   expect run_logs(`{"t":1,"a":"send=\"m","b":"\" send=n"}`, "", by_seconds).stderr
     == warned.unclosed_quote("a.log:1")
 }
 
-test "another log's lines aren't read as JSON" with scenarios {
+test "--json for one log doesn't make another's lines JSON" with scenarios {
   b = log_of(["1970-01-01T00:00:00Z up", `{"t":9,"recv":"m"}`, `{"t":`])
   expect run_logs(`{"t":1,"send":"m"}`, b, by_seconds).stderr == warned.silent_log("b.log")
 }
@@ -185,7 +187,7 @@ test "--json needs a field for the time, and one each for sends and receipts" wi
   expect ran.exit_code == 2 and ran.stderr.contains("--json needs --send and --recv to name")
 }
 
-test "a string of brackets names no message, and a call in a string does" with scenarios {
+test "a JSON string of brackets names no message, and a call in a string does" with scenarios {
   a = [`{"t":"2027-01-06T10:00:05Z","send":"[]","msg":"call(send=m)"}`]
   b = [
     `{"t":"2027-01-06T10:00:01Z","recv":"[]"}`,

@@ -32,7 +32,8 @@ test "--match lists only the lines that contain its text" with scenarios {
   expect run_logs(a, b, "--match 'order 7'") == CommandResult { stdout: expected }
 }
 
-test "any of the texts will do, but not in another case, a time or a log's name" with scenarios {
+test "--match finds any of its texts, but not in another case, a time or a log's name"
+    with scenarios {
   a = """
     2027-01-06T10:00:01Z disk full on v1.2
     2027-01-06T10:00:04Z Disk checked
@@ -62,7 +63,7 @@ test "any of the texts will do, but not in another case, a time or a log's name"
     == CommandResult { stdout: expected, stderr: run_logs(a, b).stderr }
 }
 
-test "the chosen line is always listed, and the notes count every line" with scenarios {
+test "--match always lists the chosen line, and the notes count every line" with scenarios {
   a = """
     2027-01-06T10:00:01Z job queued send=q
     2027-01-06T10:00:03Z job polled
@@ -95,7 +96,7 @@ test "the chosen line is always listed, and the notes count every line" with sce
   expect run_logs(a, b, "--line b.log:1 --match job") == CommandResult { stdout: expected }
 }
 
-test "lines that aren't listed still set the widths, the decimals and the marks" with scenarios {
+test "lines that --match hides still set the widths, the decimals and the marks" with scenarios {
   a = """
     2027-01-06T10:00:01Z cart opened
     2027-01-06T10:00:02Z cart priced recv=m
@@ -122,7 +123,7 @@ test "lines that aren't listed still set the widths, the decimals and the marks"
     == CommandResult { stdout: expected }
 }
 
-test "JSON is matched as it was logged" with scenarios {
+test "--match finds JSON as it was logged" with scenarios {
   a = """
     \{"time":"2027-01-06T10:00:01Z","user":"ann"}
     \{"time":"2027-01-06T10:00:02Z","ann":true}
@@ -144,7 +145,7 @@ test "JSON is matched as it was logged" with scenarios {
     == CommandResult { stdout: expected }
 }
 
-test "if nothing matches, the notes and the warnings are still printed" with scenarios {
+test "if --match finds nothing, the notes and the warnings are still printed" with scenarios {
   ran = run_files([("a.log", "2027-01-06T10:00:01Z got recv=ghost\n")], "--match timeout")
   expect ran == CommandResult {
     stdout: "\n# 1 line from 1 log. 0 nudged forward.\n{legend}\n# Showing 0 of 1 line.\n",
@@ -152,7 +153,7 @@ test "if nothing matches, the notes and the warnings are still printed" with sce
   }
 }
 
-test "a loop is reported even if none of its lines matches" with scenarios {
+test "a loop is reported even if --match finds none of its lines" with scenarios {
   a = "2027-01-06T10:00:00Z boot\n2027-01-06T10:00:01Z recv=r\n2027-01-06T10:00:02Z send=q\n"
   b = "2027-01-06T10:00:03Z recv=q\n2027-01-06T10:00:04Z send=r\n"
   ran = run_logs(a, b, "--match boot")
@@ -160,26 +161,26 @@ test "a loop is reported even if none of its lines matches" with scenarios {
   expect ran == run_logs(a, b)
 }
 
-test "an empty text is refused" with scenarios {
+test "an empty text for --match is refused" with scenarios {
   options = each("--match boot --match ''", "--match=")
   expect run_files([("a.log", "2027-01-06T10:00:00Z boot\n")], options)
     == refused("--match needs a text that isn't empty (see --help)")
 }
 
-test "the last note is there even if every line is listed" with scenarios {
+test "--match says how many lines it shows, even if that's all of them" with scenarios {
   expect run_logs("2027-01-06T10:00:00Z up\n".repeat(1200), "", "--match up --match u").stdout
     .ends_with("\n# Showing 1,200 of 1,200 lines.\n")
 
   expect run_logs("", "", "--match up").stdout.ends_with("\n# Showing 0 of 0 lines.\n")
 }
 
-test "a text may look like an option" with scenarios {
+test "a text for --match may look like an option" with scenarios {
   a = "2027-01-06T10:00:00Z ran sync --help\n2027-01-06T10:00:01Z ran sync"
   expect rows(run_logs(a, "", each("--match --help", "--match=--help", "--match -h")))
     == ["  2027-01-06T10:00:00Z  a.log:1  ran sync --help"]
 }
 
-test "a byte that can't be shown is matched as it was logged" with scenarios {
+test "--match finds a byte that can't be shown as it was logged" with scenarios {
   log = concat(["2027-01-06T10:00:00Z caf", [0xe9], "\nred \u{1b}[31m\nlost \u{fffd}\n"])
   (text, row) = each(
     (system.decode_file_name([0xe9]), "a:1  caf\u{fffd}"),
@@ -190,7 +191,7 @@ test "a byte that can't be shown is matched as it was logged" with scenarios {
   expect rows(run_files([("a", log)], "--match {text}")) == ["  2027-01-06T10:00:00Z  {row}"]
 }
 
-test "a line's text has no whitespace at its end" with scenarios {
+test "--match doesn't see whitespace at the end of a line" with scenarios {
   a = "2027-01-06T10:00:00Z order 7 \r\n2027-01-06T10:00:01Z order 7 paid\r\n"
   expect rows(run_logs(a, "", "--match 'order 7 '"))
     == ["  2027-01-06T10:00:01Z  a.log:2  order 7 paid"]

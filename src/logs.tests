@@ -12,7 +12,7 @@ test "a line may send and receive several messages" {
   expect texts(line.received) == ["a"] and texts(line.sent) == ["b", "c=1"]
 }
 
-test "only a whole word with an identifier names a message" {
+test "a prefix names nothing after a letter or a ?, or with no identifier" {
   [line] = lines_of("1970-01-01T00:00:01Z resend=3 /?recv=1 send= recv") else panic("one line")
   expect line.sent.is_empty() and line.received.is_empty()
 }

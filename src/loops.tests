@@ -8,12 +8,12 @@ fn loop_in(texts: [Str]) -> Text {
   "no loop"
 }
 
-test "the lines between a receipt and a send are left out" {
+test "a loop leaves out the lines between a receipt and a send" {
   expect loop_in(["1 recv=y, 2 idle, 3 idle, 4 send=x", "1 idle, 2 recv=x, 3 idle, 4 send=y"])
     == "a:1 a:4 b:2 b:4"
 }
 
-test "a round trip that has no part in the contradiction is left out" {
+test "a loop leaves out a round trip that has no part in the contradiction" {
   expect loop_in(["1 recv=y, 2 send=q, 3 recv=r, 4 send=x", "1 recv=x send=y", "1 recv=q send=r"])
     == "a:1 a:4 b:1"
 }
@@ -30,7 +30,7 @@ test "a loop that visits a machine twice gives way to a smaller one" {
   expect shortened(all.lines, [1, 2, 0, 3]) == [0, 1, 2]
 }
 
-test "a detour that returns to the same line is left out" {
+test "a loop leaves out a detour that returns to the same line" {
   all = logs_of(["1 recv=y recv=r send=q send=x", "1 recv=q send=r", "1 recv=x send=y"])
   expect shortened(all.lines, [0, 1, 0, 2]) == [0, 2]
 }

@@ -403,11 +403,12 @@ test "any logs get the model's answer" (steps: Steps, options: Options) with sce
   expect_model(steps, options)
 }
 
-test "logs that open with a time get it" (steps: Steps, options: Options) with scenarios {
+test "logs that open with a time get the model's answer" (steps: Steps, options: Options)
+    with scenarios {
   expect_model(with_opening_times(steps), options)
 }
 
-test "logs with one sender for each message get it" (steps: Steps, options: Options)
+test "logs with one sender for each message get the model's answer" (steps: Steps, options: Options)
     with scenarios {
   expect_model(with_one_sender_each(with_opening_times(steps)), options)
 }

@@ -97,7 +97,7 @@ test "brackets and end marks don't hide a message" with scenarios {
   expect ran.exit_code == 0 and ran.stderr == ""
 }
 
-test "nor do they with --send and --recv" with scenarios {
+test "brackets and end marks don't hide the prefixes of --send and --recv" with scenarios {
   a = """
     2027-01-06T10:00:03Z call (tx:m)
     2027-01-06T10:00:04Z answered [rx:r].
@@ -142,7 +142,7 @@ test "a message may open a quoted value" with scenarios {
   expect run_logs(a, b, "--line a.log:1") == CommandResult { stdout: expected }
 }
 
-test "or a call, but only a word's first prefix is read" with scenarios {
+test "a message may open a call, but only a word's first prefix is read" with scenarios {
   a = """
     2027-01-06T10:00:05Z call(tx:m)
     2027-01-06T10:00:08Z Job\{tx:"job 1"} tx:f(rx:r)
@@ -173,7 +173,7 @@ test "or a call, but only a word's first prefix is read" with scenarios {
   expect run_logs(a, b, "--send tx: --recv rx:") == CommandResult { stdout: expected }
 }
 
-test "such a message gets the same warnings as any other" with scenarios {
+test "a message that opens a call gets the same warnings as any other" with scenarios {
   ran = run_logs("2027-01-06T10:00:01Z call(send='job 1)\ncall(send=m", "")
   expect ran.stderr == warned.cut_short("a.log:2", "m") + warned.unclosed_quote("a.log:1")
 }
@@ -205,6 +205,6 @@ test "an empty list names no message" with scenarios {
   expect run_logs(a, b) == CommandResult { stdout: expected }
 }
 
-test "nor is it taken for an identifier that was cut short" with scenarios {
+test "an empty list isn't taken for an identifier that was cut short" with scenarios {
   expect run_logs("2027-01-06T10:00:05Z send=m send={each("[]", "[")}", "").stderr == ""
 }

@@ -38,7 +38,7 @@ test "halves of surrogate pairs stay different" {
   expect Set.of(values[1..].map(value => value.text)).size == 4 and values[1] == values[5]
 }
 
-test "there's no limit on depth" {
+test "an object may be nested to any depth" {
   values = values_of(`{"a":[`.repeat(20_000) + "7" + "]}".repeat(20_000)) else panic("an object")
   expect values.size == 40_000 and values[39_999].text == "7"
 }
@@ -79,7 +79,7 @@ fn library_values(line: [u8]) -> List<Value>? {
   values
 }
 
-test "any string reads back" (name: Text, text: Text) {
+test "any string reads back from JSON" (name: Text, text: Text) {
   expect values_of("\{{json.quote(name)}:{json.quote(text)}}")
     == [Value { field: Frozen.of(copy name.bytes), is_top: true, kind: :string, text: text.bytes }]
 }

@@ -59,12 +59,12 @@ test "a pattern has to give one time" {
   expect Pattern.parse(plain.replace(each("%m", "%d", "%H", "%M", "%S"), "")) fails :wrong_codes
 }
 
-test "no code may be repeated" {
+test "no code may be repeated in a pattern" {
   extra = each("%Y", "%m", "%b", "%d", "%H", "%M", "%S", "%z%z", "%s", "%Q")
   expect Pattern.parse(plain + extra) fails :wrong_codes
 }
 
-test "a search finds what trying every start would" (picks: List<u8>) {
+test "a pattern with a * finds what trying every start would" (picks: List<u8>) {
   text = picks.map(pick => "12 .|x"[Int(pick) % 6])
   pattern = Pattern.parse(each("*%s|", "*%Q ", "*  %s|", "*1%s.", "*%s."))
   matches = List.filled_by(text.size, start => pattern.match_at(text, start))

@@ -8,7 +8,7 @@ test "a log can't redraw the terminal" with scenarios {
   expect run_files([("a", log)]).stdout.contains("a:1  a\tb\u{fffd}[2J\u{fffd}\u{fffd}\n")
 }
 
-test "nor can its name, or what a warning or a loop quotes from it" with scenarios {
+test "a log's name, and what a warning or a loop quotes, can't redraw the terminal" with scenarios {
   log = "2027-01-06T10:00:00Z recv=x\u{1b}\n"
   ran = run_files([("a\u{1b}", log)])
   expect ran.stdout.starts_with("  2027-01-06T10:00:00Z  a\u{fffd}:1  recv=x\u{fffd}\n")
@@ -21,7 +21,7 @@ test "nor can its name, or what a warning or a loop quotes from it" with scenari
     .contains("b:1  recv=x\u{fffd} send=x\u{fffd}\n      sends x\u{fffd} to\n")
 }
 
-test "nor can a name that a refusal quotes" with scenarios {
+test "a name that a refusal quotes can't redraw the terminal" with scenarios {
   hiding = "a\u{1b}[8m"
   (name, log, arguments) = each(
     (hiding, "no time", ""),

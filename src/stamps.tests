@@ -22,7 +22,7 @@ test "an offset after a space is read only if it's asked for" {
   expect read("1970-01-01 00:00:00 +0100") == Stamped { time: 0, rest: "+0100".bytes }
 }
 
-test "other numbers after a time are text" {
+test "a number after a time is text unless it looks like an offset in use" {
   word =
     each("+1500", "-0215", "+02", "+200", "+02000", "0200", "+0200ms", "+-100", "+02:", "+02::00")
   line = "1970-01-01 00:00:00 {word}"
@@ -34,7 +34,7 @@ test "a time has only one zone" {
   expect read(line, true) == Stamped { time: 0, rest: "+0200".bytes }
 }
 
-test "other lines have no time" {
+test "a line that doesn't start with a date and an hour has no time" {
   expect read(each("", "  at main.py:3", "2027-01-06 is a date", "10:00:00 up")) is none
 }
 

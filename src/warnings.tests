@@ -9,7 +9,7 @@ test "a log that names no message gets one warning" with scenarios {
   expect ran.exit_code == 0 and ran.stderr == warned.silent_log("b.log")
 }
 
-test "a log with no lines gets none, but counts as one of the logs" with scenarios {
+test "an empty log gets no warning, but counts as a second log for a silent one" with scenarios {
   expect run_logs("2027-01-06T10:00:01Z idle\n", each("", " \n\n")).stderr
     == warned.silent_log("a.log")
 }
@@ -30,7 +30,7 @@ test "an identifier that may be cut short is still linked, with a warning" with 
     == CommandResult { stdout: expected, stderr: warned.cut_short("b.log:1", "req-1") }
 }
 
-test "that warning comes before a refusal for two senders, or a loop" with scenarios {
+test "the warning of a cut comes before a refusal for two senders, or a loop" with scenarios {
   stderr = warned.cut_short("b.log:1", "req-1")
     + "cause: a.log:1 and b.log:1 both send req-1, but only one machine may send each identifier\n"
 
@@ -44,8 +44,7 @@ test "that warning comes before a refusal for two senders, or a loop" with scena
   )
 }
 
-test "it's given just if the last byte is in a word that names an unquoted identifier"
-    with scenarios {
+test "a cut is warned of just if the last byte is in an unquoted identifier's word" with scenarios {
   a = "2027-01-06T10:00:01Z send=m\n"
   b = "2027-01-06T10:00:02Z recv=m\n\n  "
   expect run_logs(a, b + each("(recv=m),", "recv=m")).stderr == warned.cut_short("b.log:3", "m")
@@ -69,14 +68,15 @@ test "a zone's name isn't guessed at, but the nudge that it causes gets a warnin
     == CommandResult { stdout: expected, stderr: warned.large_nudge("b.log:1") }
 }
 
-test "each log gets that warning once, at its first nudge of 600 seconds or more" with scenarios {
+test "each log is warned of once, at its first nudge of 600 seconds or more" with scenarios {
   // This clock goes back by itself, as a local one does in the fall.
   a = "2027-01-06T10:10:00Z send=q\n2027-01-06T09:10:00Z\n2027-01-06T09:00:00Z\n"
   b = "2027-01-06T10:00:00.000000001Z recv=q\n2027-01-06T10:00:00Z\n0000-01-01T00:00:00Z\n"
   expect run_logs(a, b).stderr == warned.large_nudge("a.log:2") + warned.large_nudge("b.log:2")
 }
 
-test "doubts are warnings, and the timeline is still printed" with scenarios {
+test "a receipt with no send and a repeated send get warnings, and still a timeline"
+    with scenarios {
   expected = warned.never_sent("a:1", "x") + warned.sent_again("a:2", "m", first: "a:1")
   ran = run_files([("a", "2027-01-06T10:00:00Z send=m recv=x\n2027-01-06T10:00:01Z send=m\n")])
   expect ran.exit_code == 0 and ran.stderr == expected and ran.stdout.contains("a:2  send=m")

@@ -1,8 +1,8 @@
 // An option is matched by the very bytes that it was given, which needn't be UTF-8.
 import shlex
 import system
-import server/scenarios
-import ./commands { refused, rows, run_files }
+import server/scenarios { CommandResult }
+import ./commands { legend, refused, rows, run_files, run_logs }
 
 // An argument with these very bytes.
 fn quoted(bytes: [u8]) -> Text { shlex.join([system.decode_file_name(bytes)]) }
@@ -44,6 +44,41 @@ test "a JSON time's field is matched by its bytes" with scenarios {
     "j:1: a log has to begin with a timestamp, such as 2027-01-06T10:00:00.250Z, "
       + "in the JSON field t\u{fffd}"
   )
+}
+
+// The first two bytes of a euro sign, which a log's text would show as one U+FFFD.
+test "a refusal shows each stray byte of an argument as its own U+FFFD" with scenarios {
+  stray = quoted([0xe2, 0x82])
+  expect run_logs("", "", "--zone a.log={stray}")
+    == refused("--zone a.log=\u{fffd}\u{fffd}: expected Z or an offset, such as +0100 or -05:30")
+
+  expect run_logs("up", "", "--time a.log={stray}%s")
+    == refused("a.log:1: a log has to begin with a timestamp that fits \u{fffd}\u{fffd}%s")
+}
+
+test "every option that meets a log's text may have accented letters" with scenarios {
+  a = `{"créé":"2027-01-06T10:00:05Z","envoyé":"m"}`
+  b = "06/01/2027 à 10:00:01 reçu=m\n06/01/2027 à 10:00:06 payé\n"
+  options = "--json a.log=créé --time 'b.log=%d/%m/%Y à %H:%M:%S' "
+    + "--send envoyé= --recv reçu= --match é"
+
+  expected = """
+      2027-01-06T10:00:05Z      a.log:1  {a}
+    | 2027-01-06T10:00:06Z      b.log:2  payé
+
+    # 3 lines from 2 logs. 1 nudged forward.
+    {legend}
+    # Showing 2 of 3 lines.
+
+    """
+
+  expect run_logs("{a}\n", b, options) == CommandResult { stdout: expected }
+}
+
+test "an option and --line may name a log whose name isn't UTF-8" with scenarios {
+  name = system.decode_file_name(['a', 0xe7])
+  expect rows(run_files([(name, "1 up\n")], "--time {name}=%s --line {name}:1"))
+    == ["chosen        1970-01-01T00:00:01Z  a\u{fffd}:1  up"]
 }
 
 // What text in some encoding may hold. An argument escapes the third as well as a stray byte.

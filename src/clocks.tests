@@ -148,3 +148,24 @@ test "a mark after seconds starts a fraction unless the pattern has it there" wi
   expect run_logs(a, b, "--time 'a.log=%Y-%m-%d %H:%M:%S,' --time 'b.log=%s;'")
     == CommandResult { stdout: expected }
 }
+
+test "%z takes any offset, but the usual form only a likely one after a space" with scenarios {
+  a = "2027-01-06 12:00:00 +0200 up send=m\n2027-01-06 10:00:02 +1500 points\n"
+  b = "2027-01-06 10:00:01 opened recv=m\n2027-01-06 10:00:03 -1000 credits\n"
+  c = "2027-01-07 01:00:04 +1500 late recv=m\n"
+  expected = """
+      2027-01-06T10:00:00Z  a.log:1  up send=m
+    | 2027-01-06T10:00:01Z  b.log:1  opened recv=m
+    ~ 2027-01-06T10:00:02Z  a.log:2  +1500 points
+    ~ 2027-01-06T10:00:03Z  b.log:2  -1000 credits
+    ~ 2027-01-06T10:00:04Z  c.log:1  late recv=m
+
+    # 5 lines from 3 logs. 0 nudged forward.
+    {legend}
+
+    """
+
+  options = "--time 'c.log=%Y-%m-%d %H:%M:%S %z'"
+  expect run_files([("a.log", a), ("b.log", b), ("c.log", c)], options)
+    == CommandResult { stdout: expected }
+}

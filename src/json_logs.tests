@@ -135,6 +135,7 @@ test "with no pattern, the whole of a JSON time has to be in the usual form" wit
     `"2027-02-30 10:00:00"`,
     `"2027-01-06 10:00:00 CET"`,
     `"2027-01-06 10:00:00 "`,
+    `"2027-01-06T10:00:02Z "`,
     `"\ufeff2027-01-06 10:00:00"`,
   )
   expect run_logs(log_of([first, "\{\"t\":{time}}"]), "", "--json a.log=t") == refused(
@@ -206,4 +207,32 @@ test "a JSON string of brackets names no message, and a call in a string does" w
 
   expect run_logs(log_of(a), log_of(b), "--json a.log=t --json b.log=t")
     == CommandResult { stdout: expected }
+}
+
+test "a JSON log may mix objects, text, blank lines and stray bytes" with scenarios {
+  a = [
+    "\u{feff}" + `{"t":"2027-01-06T10:00:01Z"}`,
+    "",
+    "\u{0}" + `{"t":"2027-01-06 11:00:02 +0100","send":7}`,
+    "2027-01-06T10:00:09Z stray",
+    `{"msg":"got recv=r"}`,
+  ]
+
+  expected = """
+      2027-01-06T10:00:01Z      a.log:1  \{"t":"2027-01-06T10:00:01Z"}
+    | 2027-01-06T10:00:02Z      a.log:3  \u{fffd}\{"t":"2027-01-06 11:00:02 +0100","send":7}
+    | 2027-01-06T10:00:02Z      a.log:4  2027-01-06T10:00:09Z stray
+    ~ 2027-01-06T10:00:03Z      b.log:1  recv=7 send=r
+    | 2027-01-06T10:00:03Z +1s  a.log:5  \{"msg":"got recv=r"}
+
+    # 5 lines from 2 logs. 1 nudged forward.
+    {legend}
+
+    """
+
+  expect run_logs(
+    a.join("\r\n"),
+    "\u{0}\u{0}2027-01-06T10:00:03Z recv=7 send=r\n",
+    "--json a.log=t",
+  ) == CommandResult { stdout: expected }
 }

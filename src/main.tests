@@ -1,6 +1,7 @@
 // The command's main jobs: the timeline, --line, contradictions and refusals.
 import server/scenarios { CommandResult }
-import ./commands { refused, run_files }
+import ./commands { legend, refused, run_files, run_logs }
+import ./warned
 
 const web = """
   2027-01-06T10:00:00.100Z send=q GET /cart
@@ -78,6 +79,36 @@ test "a retry isn't called independent of a receipt that may have answered it" w
   files: List<(Str, [u8])> = [("a", payer), ("b", "2027-01-06T10:00:03Z recv=pay charged")]
   expect run_files(files, "--line b:1").stdout == expected
   expect run_files(files, "--line a:2").stdout.contains("uncertain   ~ 2027-01-06T10:00:03Z  b:1")
+}
+
+test "a receipt is uncertain if the chosen line is a retry that it may have answered"
+    with scenarios {
+  a = """
+    2027-01-06T10:00:00Z send=pay try 1
+    2027-01-06T10:00:02Z send=pay try 2
+    2027-01-06T10:00:04Z idle
+
+    """
+
+  b = "2027-01-06T10:00:01Z awake\n2027-01-06T10:00:03Z recv=pay charged\n"
+  stdout = """
+    before        2027-01-06T10:00:00Z  a.log:1  send=pay try 1
+    independent ~ 2027-01-06T10:00:01Z  b.log:1  awake
+    chosen      ~ 2027-01-06T10:00:02Z  a.log:2  send=pay try 2
+    uncertain   ~ 2027-01-06T10:00:03Z  b.log:2  recv=pay charged
+    after       ~ 2027-01-06T10:00:04Z  a.log:3  idle
+
+    # 5 lines from 2 logs. 0 nudged forward.
+    {legend}
+    # before: 1 line could have influenced a.log:2.
+    # after: 1 line could have been influenced by it.
+    # uncertain: 1 line may have had a chain to or from it, by a message that was sent again.
+    # independent: 1 line had no chain to or from it.
+
+    """
+
+  stderr = warned.sent_again("a.log:2", "pay", first: "a.log:1")
+  expect run_logs(a, b, "--line a.log:2") == CommandResult { stdout, stderr }
 }
 
 test "an offset counts even if a space sets it apart from the time" with scenarios {

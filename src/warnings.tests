@@ -86,3 +86,53 @@ test "a log that's given alone needn't name a message" with scenarios {
   ran = run_files([("a", "2027-01-06T10:00:00Z up")])
   expect ran.exit_code == 0 and ran.stderr == ""
 }
+
+test "all seven warnings are printed in their order" with scenarios {
+  a = """
+    \{"t":"2027-01-06T10:20:00Z","send":"m"}
+    \{"t":"2027-01-06T10:20:01Z","send":"m"}
+    \{"t":"2027-01
+
+    """
+
+  b = "2027-01-06T10:00:00Z recv=m recv=\"open\n2027-01-06T10:20:05Z recv=ghost"
+  c = "2027-01-06T10:20:03Z idle\n"
+  stdout = """
+      2027-01-06T10:20:00Z         a.log:1  \{"t":"2027-01-06T10:20:00Z","send":"m"}
+    | 2027-01-06T10:20:00Z +1200s  b.log:1  recv=m recv="open
+    ~ 2027-01-06T10:20:01Z         a.log:2  \{"t":"2027-01-06T10:20:01Z","send":"m"}
+    | 2027-01-06T10:20:01Z         a.log:3  \{"t":"2027-01
+    ~ 2027-01-06T10:20:03Z         c.log:1  idle
+    ~ 2027-01-06T10:20:05Z         b.log:2  recv=ghost
+
+    # 6 lines from 3 logs. 1 nudged forward.
+    {legend}
+
+    """
+
+  stderr = warned.cut_short("b.log:2", "ghost")
+    + warned.not_json("a.log:3")
+    + warned.unclosed_quote("b.log:1")
+    + warned.silent_log("c.log")
+    + warned.sent_again("a.log:2", "m", first: "a.log:1")
+    + warned.never_sent("b.log:2", "ghost")
+    + warned.large_nudge("b.log:1")
+
+  expect run_files([("a.log", a), ("b.log", b), ("c.log", c)], "--json a.log=t")
+    == CommandResult { stdout, stderr }
+}
+
+test "warnings of broken JSON and of open quotes are printed line by line" with scenarios {
+  log = "\{\"t\":1,\"msg\":\"send='a\"}\n\{ send='b\n\{\n"
+  expect run_files([("a", log)], "--json a=t --time a=%s").stderr
+    == warned.unclosed_quote("a:1")
+      + warned.not_json("a:2")
+      + warned.unclosed_quote("a:2")
+      + warned.not_json("a:3")
+}
+
+test "no warning is printed with a refusal of a line or of --line" with scenarios {
+  (b, arguments) = each(("no time", ""), ("", "--line b.log:1"))
+  ran = run_logs("2027-01-06T10:00:01Z send=m", b, arguments)
+  expect ran.exit_code == 2 and not ran.stderr.contains("warning")
+}

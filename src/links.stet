@@ -2,15 +2,13 @@
 import ./logs { Line, is_grouped }
 import ./words { MessageId }
 
-// Something that the logs leave open, which the reader should know about. The numbers index lines.
-pub type Doubt =
-  | never_sent(id: MessageId, receipt: Size)
-  | sent_again(id: MessageId, first: Size, again: Size)
-
 // Two machines sent the same identifier, so nothing says which one a receipt came from.
 pub data TwoSenders { id: MessageId, first: Size, second: Size }
 
-pub data Links { causes: List<List<Size>>, doubts: List<Doubt> }
+// The index of the line that first sends each message.
+pub type FirstSends = Map<MessageId, Size>
+
+pub data Links { causes: List<List<Size>>, first_sends: FirstSends }
 
 pub spec fn is_line_above(lines: [Line], above: Int, below: Int) -> Bool {
   0 <= above and above + 1 == below < lines.size and lines[above].machine == lines[below].machine
@@ -46,28 +44,6 @@ pub spec fn is_clash(lines: [Line], clash: TwoSenders) -> Bool {
     and lines[clash.second].sent.has(clash.id)
 }
 
-// The index of the line that a doubt is about.
-spec fn Doubt.line(self) -> Int {
-  match self {
-    :never_sent(_, receipt) => receipt
-    :sent_again(_, _, again) => again
-  }
-}
-
-spec fn is_doubtful(lines: [Line], doubt: Doubt) -> Bool {
-  doubt.line() < lines.size and match doubt {
-    :never_sent(id, receipt) => lines[receipt].received.has(id)
-      and every line in lines { not line.sent.has(id) }
-    :sent_again(id, first, again) =>
-      lines[again].sent.has(id) and first < again and is_first_send(lines, first, id)
-  }
-}
-
-// `doubts` lists every receipt with no send and every repeated send, and nothing else.
-pub spec fn are_doubts_of(lines: [Line], doubts: [Doubt]) -> Bool {
-  every doubt: Doubt { doubts.has(doubt) == is_doubtful(lines, doubt) }
-}
-
 // `causes` lists all the direct causes of `effect`, and nothing else.
 pub spec fn are_causes_of(lines: [Line], effect: Int, causes: [Size]) -> Bool {
   (every cause in causes { cause < lines.size }) and every cause in 0..lines.size {
@@ -82,15 +58,16 @@ pub fn link(lines: [Line]) -> Links {
       and every effect, causes in result.causes { are_causes_of(lines, effect, causes) }
   }
 
-  claim if succeeds { are_doubts_of(lines, result.doubts) }
+  claim if succeeds { has_first_sends(lines, result.first_sends, lines.size) }
   claim if fails TwoSenders(clash) { is_clash(lines, clash) }
 
-  senders = first_sends(lines)
-  causes = List.filled_by(lines.size, effect => causes_of(lines, senders, effect))
-  Links { causes, doubts: find_doubts(lines, senders) }
+  first_sends = find_first_sends(lines)
+  causes = List.filled_by(lines.size, effect => causes_of(lines, first_sends, effect))
+  Links { causes, first_sends }
 }
 
-spec fn has_first_sends(lines: [Line], senders: Map<MessageId, Size>, count: Int) -> Bool {
+// `senders` has each message that the first `count` lines send, and only real first sends.
+pub spec fn has_first_sends(lines: [Line], senders: FirstSends, count: Int) -> Bool {
   (every id, send in senders { is_first_send(lines, send, id) }) and every index, line in lines {
     if index < count {
       every id in line.sent { senders.has(id) }
@@ -98,23 +75,39 @@ spec fn has_first_sends(lines: [Line], senders: Map<MessageId, Size>, count: Int
   }
 }
 
-fn first_sends(lines: [Line]) -> Map<MessageId, Size> {
-  claim has_first_sends(lines, result, lines.size)
+spec fn is_sent_first_by(lines: [Line], senders: FirstSends, id: MessageId, machine: Int) -> Bool {
+  senders.get(id) is some(first) and first < lines.size and lines[first].machine == machine
+}
 
-  var senders = Map<MessageId, Size>()
+fn find_first_sends(lines: [Line]) -> FirstSends {
+  claim succeeds == has_one_sender_each(lines)
+  claim if succeeds { has_first_sends(lines, result, lines.size) }
+  claim if fails TwoSenders(clash) { is_clash(lines, clash) }
+
+  var senders = FirstSends()
   for index, line in lines {
     for at, id in line.sent {
       invariant has_first_sends(lines, senders, index)
-      invariant every done in line.sent[..at] { senders.has(done) }
+      invariant every done in line.sent[..at] {
+        is_sent_first_by(lines, senders, done, line.machine)
+      }
 
-      if not senders.has(id) { senders[id] = index }
+      invariant every above in lines[..index] {
+        every done in above.sent { is_sent_first_by(lines, senders, done, above.machine) }
+      }
+
+      match senders.get(id) {
+        none => senders[id] = index
+        some(first) if lines[first].machine == line.machine => {}
+        some(first) => fail TwoSenders { id, first, second: index }
+      }
     }
   }
 
   senders
 }
 
-fn causes_of(lines: [Line], senders: Map<MessageId, Size>, effect: Size) -> List<Size> {
+fn causes_of(lines: [Line], senders: FirstSends, effect: Size) -> List<Size> {
   require effect < lines.size
   proved require has_first_sends(lines, senders, lines.size)
   claim are_causes_of(lines, effect, result)
@@ -126,46 +119,6 @@ fn causes_of(lines: [Line], senders: Map<MessageId, Size>, effect: Size) -> List
   }
 
   causes
-}
-
-spec fn has_doubts_above(lines: [Line], doubts: [Doubt], index: Int) -> Bool {
-  every doubt: Doubt {
-    if is_doubtful(lines, doubt) and doubt.line() < index { doubts.has(doubt) }
-  }
-}
-
-fn find_doubts(lines: [Line], senders: Map<MessageId, Size>) -> List<Doubt> {
-  proved require has_first_sends(lines, senders, lines.size)
-  claim succeeds == has_one_sender_each(lines)
-  claim if succeeds { are_doubts_of(lines, result) }
-  claim if fails TwoSenders(clash) { is_clash(lines, clash) }
-
-  var doubts = List<Doubt>()
-  for index, line in lines {
-    for id in line.received {
-      invariant every doubt in doubts { is_doubtful(lines, doubt) }
-
-      if not senders.has(id) { doubts.push(:never_sent(id, index)) }
-    }
-
-    for at, id in line.sent {
-      invariant has_doubts_above(lines, doubts, index)
-      invariant every done in line.received {
-        senders.has(done) or doubts.has(:never_sent(done, index))
-      }
-
-      invariant every done in line.sent[..at] {
-        senders.get(done) is some(first)
-          and (first == index or doubts.has(:sent_again(done, first, index)))
-      }
-
-      first = senders.get(id) else panic("everything that's sent has a first send")
-      if lines[first].machine != line.machine { fail TwoSenders { id, first, second: index } }
-      if first != index { doubts.push(:sent_again(id, first, index)) }
-    }
-  }
-
-  doubts
 }
 
 // The messages that put `send` before `receipt`, each once. One that's only sent again there isn't

@@ -27,15 +27,13 @@ pub table Fault | message: Str {
 
 pub data BadLine { number: Size, fault: Fault }
 
-// An identifier that ends its log, which may have been copied while that was being written.
-pub data Cut { line: Size, id: MessageId }
-
 // All the lines of the first log, then all those of the second, and so on. Other modules refer to a
 // line by its index in `lines`.
 pub type Logs {
   pub readonly names: List<Text> = [],
   pub readonly lines: List<Line> = [],
-  pub readonly cuts: List<Cut> = [],
+  // Those that end a log, with no whitespace after.
+  pub readonly unfinished_lines: List<Size> = [],
 }
   claim every line in @lines { line.machine < @names.size }
   claim is_grouped(@lines)
@@ -111,8 +109,8 @@ pub fn Logs.add(
   }
 
   lines = read_lines(@names.size, contents, prefixes, format)
-  if final_id(contents, lines, prefixes) is some(id) {
-    @cuts.push(Cut { line: @lines.size + lines.size - 1, id })
+  if not lines.is_empty() and contents.last()?.is_space() == false {
+    @unfinished_lines.push(@lines.size + lines.size - 1)
   }
 
   @names.push(name)
@@ -234,13 +232,3 @@ inline fn read_line(
 }
 
 fn object_in(text: [u8]) -> List<objects.Value>? { objects.values_of(stamps.without_padding(text)) }
-
-// The unquoted identifier, if any, whose word has the log's last byte.
-fn final_id(contents: [u8], lines: [Line], prefixes: Prefixes) -> MessageId? {
-  if (try contents.last()).is_space() { return none }
-  Line { text, shape, .. } = try lines.last()
-  if shape is :object { return none }
-  found = words.mentions(text, prefixes)
-  last = try found.last()
-  if last.end == text.size and last.form is :bare and last.names_message() { last.id } else { none }
-}

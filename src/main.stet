@@ -10,6 +10,7 @@ import ./logs { BadLine, Logs }
 import ./order { Loop }
 import ./report
 import ./story { Story }
+import ./warnings { Warning }
 import ./words { Prefixes }
 
 // Merges logs from machines whose clocks disagree into one timeline.
@@ -118,7 +119,10 @@ fn merge(all: Logs) -> Story {
   }
 }
 
-fn warn(message: Str) { io.print_error("cause: warning: {message}") }
+fn warn(all: Logs, warning: Warning) {
+  message = report.warning_text(all, warning)
+  io.print_error("cause: warning: {message}")
+}
 
 fn run(options: Options) {
   refuse_repeats(options.files)
@@ -128,11 +132,14 @@ fn run(options: Options) {
   all = read_logs(options.files, options.log_formats(), prefixes)
   chosen = options.line.map(label => find_line(all, label))
 
-  // These come before the merge, since they may explain why it fails.
-  for cut in all.cuts { warn(report.cut_text(all, cut)) }
-
+  warnings.before_merge(all, prefixes, warning => warn(all, warning))
   merged = merge(all)
-  report.write_warnings(merged, warn)
+  warnings.after_merge(
+    all,
+    merged.timeline.times,
+    merged.message_warnings,
+    warning => warn(all, warning),
+  )
 
   query = Query { texts: options.matches.map(each => raw_name_bytes(each.text())), chosen }
   io.with_stdout(add => report.write_timeline(merged, query, add)) catch e {

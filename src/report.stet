@@ -3,13 +3,13 @@ import printf
 import unicode
 import ./formats { Format }
 import ./influence { Relation }
-import ./links { Doubt, TwoSenders }
+import ./links { TwoSenders }
 import ./listing { Query }
-import ./logs { BadLine, Cut, Logs }
+import ./logs { BadLine, Logs }
 import ./order { Loop }
 import ./stamps { Precision }
 import ./story { Story, is_chained }
-import ./warnings
+import ./warnings { Warning }
 
 // Passes the timeline to `add`, a row at a time. If a line is chosen, each row begins with its
 // relation to that line. The layout and the counts are those of every line, listed or not.
@@ -128,39 +128,20 @@ pub fn bad_line_text(name: Str, format: Format, bad: BadLine) -> Text {
   "{name}:{bad.number}: {bad.fault.message}{form}{place}"
 }
 
-pub fn cut_text(all: Logs, cut: Cut) -> Text {
-  "{label(all, cut.line)} ends with no newline, so {printable(cut.id)} may be cut short"
-}
-
-// Passes each warning about the merged logs to `warn`.
-pub fn write_warnings(merged: Story, warn: fn(Str)) {
-  all = merged.logs
-  for index, line in all.lines {
-    if line.shape is :broken_object {
-      warn("{label(all, index)} is not valid JSON, so it is read as text")
-    }
-
-    for _ in 0..line.unclosed_quotes {
-      warn("{label(all, index)} has an identifier with no closing quote, so it is ignored")
-    }
-  }
-
-  for machine in warnings.silent_logs(all) {
-    name = printable(all.names[machine])
-    warn("{name} names no message, so nothing orders it against the other logs")
-  }
-
-  for doubt in merged.doubts { warn(doubt_text(all, doubt)) }
-  for line in warnings.first_large_nudges(all, merged.timeline.times) {
-    warn("{label(all, line)} was nudged by ten minutes or more, so check each log's time zone")
-  }
-}
-
-fn doubt_text(all: Logs, doubt: Doubt) -> Text {
-  match doubt {
+pub fn warning_text(all: Logs, warning: Warning) -> Text {
+  match warning {
+    :cut_short(id, line) =>
+      "{label(all, line)} ends with no newline, so {printable(id)} may be cut short"
+    :not_json(line) => "{label(all, line)} is not valid JSON, so it is read as text"
+    :unclosed_quote(line) =>
+      "{label(all, line)} has an identifier with no closing quote, so it is ignored"
+    :silent_log(log) =>
+      "{printable(all.names[log])} names no message, so nothing orders it against the other logs"
     :never_sent(id, receipt) => "{label(all, receipt)} receives {printable(id)}, which no log sends"
     :sent_again(id, first, again) => "{label(all, again)} sends {printable(id)} again, "
       + "so its receipts are only known to follow {label(all, first)}"
+    :large_nudge(line) =>
+      "{label(all, line)} was nudged by ten minutes or more, so check each log's time zone"
   }
 }
 

@@ -1,11 +1,12 @@
 // Merges the logs into one story. The claims here state the rules in terms of the log lines.
 import ./influence { Chain, Relation, precedes }
-import ./links { Doubt, are_causes_of, has_one_sender_each, is_message }
+import ./links { are_causes_of, has_one_sender_each, is_message }
 import ./logs { Line, Logs, is_grouped }
 import ./loops { is_contradiction, is_evidence }
 import ./order { Loop, is_causal, lists_each_once }
 import ./retries { Direction, may_lead }
 import ./timeline { Timeline, is_by_time, is_consistent, is_earliest }
+import ./warnings { Warning }
 
 part proofs/story
 
@@ -13,7 +14,7 @@ pub type Story {
   pub readonly logs: read Logs,
   pub readonly causes: List<List<Size>>,
   pub readonly timeline: Timeline,
-  pub readonly doubts: List<Doubt>,
+  pub readonly message_warnings: List<Warning>,
 }
   claim are_causes(@logs.lines, @causes) and is_causal(@causes, @timeline.order)
   claim has_one_sender_each(@logs.lines)
@@ -87,7 +88,7 @@ pub fn Story.of(all: Logs) -> Story {
   claim never panics
   claim terminates
   claim if succeeds { result.logs.lines == lines }
-  claim if succeeds { links.are_doubts_of(lines, result.doubts) }
+  claim if succeeds { warnings.are_about_messages(lines, result.message_warnings) }
   claim if succeeds { keeps_messages_in_order(lines, result.timeline) }
   claim if succeeds { keeps_machines_in_order(lines, result.timeline) }
   claim if succeeds { lists_each_once(result.timeline.order, lines.size) }
@@ -103,7 +104,11 @@ pub fn Story.of(all: Logs) -> Story {
   claim (fails links.TwoSenders(_)) == not has_one_sender_each(lines)
   claim if fails links.TwoSenders(clash) { links.is_clash(lines, clash) }
 
-  links.Links { causes, doubts } = links.link(all.lines)
+  links.Links { causes, first_sends } = links.link(all.lines)
+
+  // These are found now so that the map of sends can be freed, since keeping it would raise the
+  // peak of memory by 15%.
+  message_warnings = warnings.about_messages(all.lines, first_sends)
   causal = order.causal_order(causes) catch Loop(found) {
     fail Loop { lines: loops.shortened(all.lines, found.lines) }
   }
@@ -117,7 +122,7 @@ pub fn Story.of(all: Logs) -> Story {
     log_order_is_kept(lines, merged, earlier, later)
   }
 
-  Story { logs: all, causes, timeline: merged, doubts }
+  Story { logs: all, causes, timeline: merged, message_warnings }
 }
 
 // Whether the line at this place in the timeline has to come after the one at `above`.

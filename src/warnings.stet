@@ -1,6 +1,52 @@
-// Finds the logs that may give a wrong story, though nothing in them is contradictory.
+// Finds what may make the story wrong, though the logs can still be merged. report.stet words it.
+import ./links { FirstSends, has_first_sends, is_first_send }
 import ./logs { Line, Logs }
 import ./stamps { Time }
+import ./words { MessageId, Prefixes }
+
+// A log is given by its index in `Logs.names`, and a line by its index in `Logs.lines`.
+pub type Warning =
+  | cut_short(id: MessageId, line: Size)
+  | not_json(line: Size)
+  | unclosed_quote(line: Size)
+  | silent_log(log: Size)
+  | never_sent(id: MessageId, receipt: Size)
+  | sent_again(id: MessageId, first: Size, again: Size)
+  | large_nudge(line: Size)
+
+// These are printed first, since they may explain a loop or a refusal for two senders.
+pub fn before_merge(all: Logs, prefixes: Prefixes, warn: fn(Warning)) {
+  for line in all.unfinished_lines {
+    if final_id(all.lines[line], prefixes) is some(id) { warn(:cut_short(id, line)) }
+  }
+}
+
+// These are printed only with a timeline, and in this order. The merge gives each line's time, and
+// the warnings that `about_messages` found.
+pub fn after_merge(all: Logs, times: [Time], message_warnings: [Warning], warn: fn(Warning)) {
+  for index, line in all.lines {
+    if line.shape is :broken_object { warn(:not_json(index)) }
+    for _ in 0..line.unclosed_quotes { warn(:unclosed_quote(index)) }
+  }
+
+  for log in silent_logs(all) { warn(:silent_log(log)) }
+  for warning in message_warnings { warn(warning) }
+  for line in first_large_nudges(all, times) { warn(:large_nudge(line)) }
+}
+
+// The unquoted identifier, if any, whose word ends the line. If the log was copied while that line
+// was being written, the identifier may be only the start of a longer one.
+fn final_id(line: Line, prefixes: Prefixes) -> MessageId? {
+  // An object's closing brace shows that all of it was written.
+  if line.shape is :object { return none }
+
+  // The words are read again, as that's cheaper for one line of a log than keeping their places
+  // would be for every line.
+  found = words.mentions(line.text, prefixes)
+  last = try found.last()
+  ends_line = last.end == line.text.size
+  if ends_line and last.form is :bare and last.names_message() { last.id } else { none }
+}
 
 spec fn is_silent(lines: [Line], machine: Int) -> Bool {
   (any line in lines { line.machine == machine }) and every line in lines {
@@ -9,7 +55,7 @@ spec fn is_silent(lines: [Line], machine: Int) -> Bool {
 }
 
 // The logs that have lines but name no message. One that's given alone has no need to.
-pub fn silent_logs(all: Logs) -> List<Size> {
+fn silent_logs(all: Logs) -> List<Size> {
   claim every machine: Size {
     result.has(machine) == (all.names.size >= 2 and is_silent(all.lines, machine))
   }
@@ -45,6 +91,62 @@ pub fn silent_logs(all: Logs) -> List<Size> {
   silent
 }
 
+// The warning is true of a receipt or a send on one of the first `count` lines.
+spec fn is_about_a_message(lines: [Line], warning: Warning, count: Int) -> Bool {
+  match warning {
+    :never_sent(id, receipt) => receipt < min(count, lines.size)
+      and lines[receipt].received.has(id)
+      and every line in lines { not line.sent.has(id) }
+    :sent_again(id, first, again) => again < min(count, lines.size)
+      and lines[again].sent.has(id)
+      and first < again
+      and is_first_send(lines, first, id)
+    else => false
+  }
+}
+
+// `found` has every receipt with no send and every repeated send, and nothing else.
+pub spec fn are_about_messages(lines: [Line], found: [Warning]) -> Bool {
+  every warning: Warning {
+    found.has(warning) == is_about_a_message(lines, warning, lines.size)
+  }
+}
+
+// They're listed line by line, and a line's receipts come before its sends.
+pub fn about_messages(lines: [Line], take senders: FirstSends) -> List<Warning> {
+  proved require has_first_sends(lines, senders, lines.size)
+  claim are_about_messages(lines, result)
+
+  var found = List<Warning>()
+  for index, line in lines {
+    for id in line.received {
+      invariant every warning in found { is_about_a_message(lines, warning, lines.size) }
+
+      if not senders.has(id) { found.push(:never_sent(id, index)) }
+    }
+
+    for at, id in line.sent {
+      invariant every warning: Warning {
+        if is_about_a_message(lines, warning, index) { found.has(warning) }
+      }
+
+      invariant every done in line.received {
+        senders.has(done) or found.has(:never_sent(done, index))
+      }
+
+      invariant every done in line.sent[..at] {
+        senders.get(done) is some(first)
+          and (first == index or found.has(:sent_again(done, first, index)))
+      }
+
+      first = senders.get(id) else panic("everything that's sent has a first send")
+      if first != index { found.push(:sent_again(id, first, index)) }
+    }
+  }
+
+  found
+}
+
 // Ten minutes. Clocks that drift seldom differ by so much, but those in different zones do.
 const large_nudge = 600_000_000_000
 
@@ -59,7 +161,7 @@ spec fn is_first_large_nudge(lines: [Line], times: [Time], index: Int) -> Bool {
 }
 
 // The first line of each log that was nudged so far as to suggest a wrong time zone.
-pub fn first_large_nudges(all: Logs, times: [Time]) -> List<Size> {
+fn first_large_nudges(all: Logs, times: [Time]) -> List<Size> {
   require times.size == all.lines.size
   claim every index: Size {
     result.has(index) == is_first_large_nudge(all.lines, times, index)

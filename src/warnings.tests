@@ -1,6 +1,7 @@
 // The warnings about logs that may give a wrong story, as the whole command prints them.
 import server/scenarios { CommandResult }
 import ./commands { legend, run_files, run_logs }
+import ./samples { logs_of }
 import ./warned
 
 test "a log that names no message gets one warning" with scenarios {
@@ -135,4 +136,19 @@ test "no warning is printed with a refusal of a line or of --line" with scenario
   (b, arguments) = each(("no time", ""), ("", "--line b.log:1"))
   ran = run_logs("2027-01-06T10:00:01Z send=m", b, arguments)
   expect ran.exit_code == 2 and not ran.stderr.contains("warning")
+}
+
+fn found_in(texts: [Str]) -> List<Warning> {
+  all = logs_of(texts)
+  about_messages(all.lines, links.link(all.lines).first_sends)
+}
+
+test "a reply, a broadcast and a lost message get no warning" {
+  expect found_in(["1 send=q, 2 recv=r", "3 recv=q, 4 send=r"]).is_empty()
+  expect found_in(["1 send=all send=lost", "1 recv=all", "1 recv=all"]).is_empty()
+}
+
+test "a receipt with no send and a repeated send are each found at their line" {
+  expect found_in(["1 send=m", "2 recv=x"]) == [:never_sent("x".bytes, 1)]
+  expect found_in(["1 send=m, 2 send=m", "3 recv=m"]) == [:sent_again("m".bytes, 0, 1)]
 }

@@ -17,7 +17,7 @@ pub fn LogClock.new(format: Format) -> LogClock { LogClock { format } }
 
 // Splits a line into its time and its text. It returns none if the line has no time, and fails if
 // the time isn't a real one.
-pub inline fn LogClock.read_line(edit self, line: [u8]) -> Stamped? {
+pub inline fn LogClock.split_time(edit self, line: [u8]) -> Stamped? {
   pattern = @format.pattern else {
     // The first line decides, so that text such as "-1000 credits" can't move a time in other logs.
     if @has_spaced_offsets is none { @has_spaced_offsets = stamps.has_spaced_offset(line) }
@@ -32,7 +32,7 @@ pub inline fn LogClock.read_line(edit self, line: [u8]) -> Stamped? {
 
 // The time of the JSON object that has these values. It returns none if the object lacks the field,
 // and fails unless the whole of the field is a real time.
-pub fn LogClock.read_object(edit self, values: [Value]) -> Time? {
+pub fn LogClock.time_in_object(edit self, values: [Value]) -> Time? {
   name = try @format.time_field
   text = (try values.first_where(value => value.is_top and value.is_in(name))).text
   pattern = @format.pattern else return stamps.read_whole(text, @format.zone)

@@ -95,7 +95,7 @@ test "the year turns only from December to January, even across a line with no t
   var clock = LogClock(Format { pattern: patterns.Pattern.parse("%b %d %H:%M:%S"), year: 2020 })
   var years = List<Text>()
   for line in a.lines() {
-    if clock.read_line(line) is some(stamped) {
+    if clock.split_time(line) is some(stamped) {
       years.push(stamps.Precision.seconds.time_text(stamped.time)[2..4])
     }
   }

@@ -3,8 +3,8 @@ import ./clocks { LogClock }
 import ./fields
 import ./formats { Format }
 import ./objects
-import ./stamps { Time }
-import ./words { MessageId, Prefixes }
+import ./stamps { BadStamp, Time }
+import ./words { Mention, MessageId, Prefixes }
 
 pub data Line {
   machine: Size,  // The position of its log in `Logs.names`.
@@ -66,13 +66,13 @@ spec fn has_first_rows(lines: [Line], rows: [List<u8>], count: Int) -> Bool {
     }
 }
 
-spec fn are_mentions_of(line: Line, prefixes: Prefixes, found: [words.Mention]) -> Bool {
+spec fn are_mentions_of(line: Line, prefixes: Prefixes, found: [Mention]) -> Bool {
   if line.shape is not :object { return words.are_mentions_of(line.text, prefixes, found) }
   object_in(line.text) is some(values) and fields.are_mentions_of(values, prefixes, found)
 }
 
 pub spec fn has_its_messages(line: Line, prefixes: Prefixes) -> Bool {
-  any found: List<words.Mention> {
+  any found: List<Mention> {
     are_mentions_of(line, prefixes, found)
       and words.are_ids_of(found, :send, line.sent)
       and words.are_ids_of(found, :receipt, line.received)
@@ -172,63 +172,79 @@ fn read_lines(machine: Size, contents: [u8], prefixes: Prefixes, format: Format)
   spec rows = without_byte_order_mark(contents).parts('\n')
 
   var lines = List<Line>(), number = 0, clock = LogClock(format)
-  for raw in without_byte_order_mark(contents).split('\n') {
+  for bytes in without_byte_order_mark(contents).split('\n') {
     invariant 0 <= number <= rows.size and _rest.remaining() == rows[number..]
 
     number += 1
-    if raw.trim().is_empty() { continue }
+    if bytes.trim().is_empty() { continue }
 
-    lines.push(read_line(machine, number, raw, lines.last()?.logged, prefixes, edit clock))
+    row = Row { machine, number, bytes, time_above: lines.last()?.logged }
+    line = match format.time_field {
+      none => row.read_in_text_log(prefixes, edit clock)
+      some(_) => row.read_in_json_log(prefixes, edit clock)
+    } catch BadStamp(_) {
+      fail BadLine { number, fault: :bad_time }
+    }
+
+    lines.push(line)
   }
 
   lines
 }
 
-// This and the calls that find a time are inline, since they cost the usual format 3% otherwise.
-inline fn read_line(
-  machine: Size,
-  number: Size,
-  raw: [u8],
-  above: Time?,
-  prefixes: Prefixes,
-  edit clock: LogClock,
-) -> Line {
+// A row of a log that isn't blank, before it's read. Its methods and the calls that find a time run
+// for every line, and are measurably faster inline.
+type Row { machine: Size, number: Size, bytes: [u8], time_above: Time? }
+
+spec fn Row.is_read_as(self, line: Line, prefixes: Prefixes) -> Bool {
+  line.machine == @machine and line.number == @number and has_its_messages(line, prefixes)
+}
+
+inline fn Row.read_in_text_log(self, prefixes: Prefixes, edit clock: LogClock) -> Line {
   claim clock.format == old clock.format
-  claim if succeeds { result.machine == machine and result.number == number }
-  claim if succeeds { has_its_messages(result, prefixes) }
-  claim if succeeds and clock.format.time_field is none { result.shape is :text }
+  claim if succeeds { @is_read_as(result, prefixes) and result.shape is :text }
 
-  var text = raw.trim_end(), time: Time? = none, shape = Shape.text
-  is_json = clock.format.time_field is not none
-  values = if is_json { object_in(text) } else { none }
-  {
-    if values is some(all) {
-      shape = :object
-      time = clock.read_object(all)
-    } else if is_json {
-      if stamps.without_padding(raw).starts_with("\{") { shape = :broken_object }
-    } else if clock.read_line(raw) is some(stamped) {
-      time = stamped.time
-      text = stamped.rest
-    }
-  } catch _ {
-    fail BadLine { number, fault: :bad_time }
+  stamped = clock.split_time(@bytes) else return @read_untimed(:text, prefixes)
+  @to_line(stamped.time, :text, stamped.rest, words.mentions(stamped.rest, prefixes))
+}
+
+inline fn Row.read_in_json_log(self, prefixes: Prefixes, edit clock: LogClock) -> Line {
+  claim clock.format == old clock.format
+  claim if succeeds { @is_read_as(result, prefixes) }
+
+  text = @bytes.trim_end()
+  values = object_in(text) else {
+    is_broken = stamps.without_padding(text).starts_with("\{")
+    return @read_untimed(if is_broken { :broken_object } else { :text }, prefixes)
   }
 
-  // A line with no time, as in a stack trace, takes that of the line above. It stays a line of
-  // its own, since joining the two could put its receipts ahead of that line's sends.
-  logged = time else above else fail BadLine { number, fault: :no_first_time }
+  logged = clock.time_in_object(values) else @inherited_time()
+  @to_line(logged, :object, text, fields.mentions(values, prefixes))
+}
 
-  found = if values is some(all) {
-    fields.mentions(all, prefixes)
-  } else {
-    words.mentions(text, prefixes)
+// Reads the whole row as words, in either kind of log.
+inline fn Row.read_untimed(self, shape: Shape, prefixes: Prefixes) -> Line {
+  text = @bytes.trim_end()
+  @to_line(@inherited_time(), shape, text, words.mentions(text, prefixes))
+}
+
+// A row with no time, as in a stack trace, takes that of the line above. It stays a line of its
+// own, since joining the two could put its receipts ahead of that line's sends.
+inline fn Row.inherited_time(self) -> Time {
+  @time_above else fail BadLine { number: @number, fault: :no_first_time }
+}
+
+inline fn Row.to_line(self, logged: Time, shape: Shape, text: [u8], found: [Mention]) -> Line {
+  Line {
+    machine: @machine,
+    number: @number,
+    logged,
+    shape,
+    text,
+    sent: words.ids(found, :send),
+    received: words.ids(found, :receipt),
+    unclosed_quotes: found.count(mention => mention.form is :unclosed),
   }
-
-  sent = words.ids(found, :send)
-  received = words.ids(found, :receipt)
-  unclosed_quotes = found.count(mention => mention.form is :unclosed)
-  Line { machine, number, logged, shape, text, sent, received, unclosed_quotes }
 }
 
 fn object_in(text: [u8]) -> List<objects.Value>? { objects.values_of(stamps.without_padding(text)) }

@@ -1,5 +1,5 @@
 // Works out each log's format from the options that describe it.
-import system
+import ./arguments { Argument }
 import ./patterns { Pattern }
 import ./stamps { Zone }
 
@@ -18,21 +18,22 @@ pub table Option | value: Str {
 }
 
 // One use of an option, whose argument should be LOG=VALUE.
-pub data Given { option: Option, argument: Text }
+pub data Given { option: Option, argument: Argument }
 
 pub data BadOption { given: Given, reason: Text }
 
 fn Given.refusal(self, reason: Str) -> BadOption { BadOption { given: self, reason } }
 
-spec fn starts_with_name(argument: Str, name: Str) -> Bool {
-  name.size < argument.size
-    and argument.bytes[..name.size] == name.bytes
-    and argument.bytes[name.size] == '='
+spec fn starts_with_name(argument: Argument, name: Argument) -> Bool {
+  size = name.bytes.size
+  size < argument.bytes.size
+    and argument.bytes[..size] == name.bytes
+    and argument.bytes[size] == '='
 }
 
-spec fn is_for(argument: Str, names: [Text], log: Int) -> Bool {
+spec fn is_for(argument: Argument, names: [Argument], log: Int) -> Bool {
   0 <= log < names.size and starts_with_name(argument, names[log]) and every name in names {
-    if starts_with_name(argument, name) { name.size <= names[log].size }
+    if starts_with_name(argument, name) { name.bytes.size <= names[log].bytes.size }
   }
 }
 
@@ -46,20 +47,19 @@ spec fn Format.is_usual_in(self, option: Option) -> Bool {
 }
 
 // The format has the value that follows the name in the option's argument.
-spec fn Format.follows(self, name: Str, given: Given) -> Bool {
-  if given.argument.size <= name.size { return false }
-  value = given.argument.bytes[name.size + 1..]
+spec fn Format.follows(self, name: Argument, given: Given) -> Bool {
+  if given.argument.bytes.size <= name.bytes.size { return false }
+  value = given.argument.bytes[name.bytes.size + 1..]
   match given.option {
-    :time => @pattern is some(pattern) and pattern.written.bytes == value
+    :time => @pattern is some(pattern) and pattern.written == value
     :year => @year is some(year) and value.parse_digits(10) == year
     :zone => @zone.written.bytes == value
-    :json =>
-      @time_field is some(field) and field == system.raw_name_bytes(given.argument[name.size + 1..])
+    :json => @time_field is some(field) and field == value
   }
 }
 
 // The format of each of the logs that have these names.
-pub fn of_logs(names: [Text], options: [Given]) -> List<Format> {
+pub fn of_logs(names: [Argument], options: [Given]) -> List<Format> {
   // No option is ignored.
   claim if succeeds {
     result.size == names.size and every given in options {
@@ -92,7 +92,7 @@ spec fn has_no_repeats(own: [Given]) -> Bool {
   }
 }
 
-spec fn are_by_log(names: [Text], options: [Given], own: [List<Given>]) -> Bool {
+spec fn are_by_log(names: [Argument], options: [Given], own: [List<Given>]) -> Bool {
   own.size == names.size
     and (every given in options {
       any log in 0..own.size { own[log].has(given) }
@@ -103,7 +103,7 @@ spec fn are_by_log(names: [Text], options: [Given], own: [List<Given>]) -> Bool 
     }
 }
 
-fn by_log(names: [Text], options: [Given]) -> List<List<Given>> {
+fn by_log(names: [Argument], options: [Given]) -> List<List<Given>> {
   claim if succeeds { are_by_log(names, options, result) }
 
   var own = List.filled(names.size, List<Given>())
@@ -122,7 +122,7 @@ fn by_log(names: [Text], options: [Given]) -> List<List<Given>> {
 }
 
 // A name and a value may each have an = of their own, so several names may fit. The longest wins.
-fn find_log(names: [Text], argument: Str) -> Size? {
+fn find_log(names: [Argument], argument: Argument) -> Size? {
   claim match result {
     some(log) => is_for(argument, names, log)
     none => every name in names { not starts_with_name(argument, name) }
@@ -130,20 +130,22 @@ fn find_log(names: [Text], argument: Str) -> Size? {
 
   var found: Size? = none
   for log, name in names {
-    fits = argument.starts_with(name) and argument.get(name.size) == '='
-    if fits and not (found is some(best) and names[best].size >= name.size) { found = log }
+    fits = argument.bytes.starts_with(name.bytes) and argument.bytes.get(name.bytes.size) == '='
+    if fits and not (found is some(best) and names[best].bytes.size >= name.bytes.size) {
+      found = log
+    }
   }
 
   found
 }
 
-spec fn Format.is_made_of(self, name: Str, own: [Given]) -> Bool {
+spec fn Format.is_made_of(self, name: Argument, own: [Given]) -> Bool {
   (every given in own { @follows(name, given) }) and every option: Option {
     @is_usual_in(option) or any given in own { given.option == option }
   }
 }
 
-fn Format.of(name: Str, own: [Given]) -> Format {
+fn Format.of(name: Argument, own: [Given]) -> Format {
   proved require has_no_repeats(own)
   claim if succeeds { result.is_made_of(name, own) }
 
@@ -151,14 +153,14 @@ fn Format.of(name: Str, own: [Given]) -> Format {
   for at, given in own {
     invariant format.is_made_of(name, own[..at])
 
-    value = given.argument[name.size + 1..]
+    value = given.argument.bytes[name.bytes.size + 1..]
     match given.option {
       :time => format.pattern = Pattern.parse(value) catch e { fail given.refusal(e.message) }
       :year => format.year = parse_year(value) else fail given.refusal("expected four digits")
       :zone => format.zone = Zone.parse(value)
         else fail given.refusal("expected Z or an offset, such as +0100 or -05:30")
       :json if value.is_empty() => fail given.refusal("expected a field's name")
-      :json => format.time_field = system.raw_name_bytes(value)
+      :json => format.time_field = value
     }
   }
 
@@ -176,6 +178,6 @@ fn Format.of(name: Str, own: [Given]) -> Format {
   format
 }
 
-fn parse_year(value: Str) -> Int? {
+fn parse_year(value: [u8]) -> Int? {
   if value.size == 4 { value.parse_digits(10) } else { none }
 }

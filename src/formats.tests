@@ -3,10 +3,10 @@ import server/scenarios { CommandResult }
 import ./commands { refused, rows, run_logs, syslog }
 
 test "an option is for the longest name that fits" {
-  names: List<Text> = each(["a", "a=b", "a=b=c"], ["a=b=c", "a=b", "a"])
-  expect find_log(names, each("a=b=", "a=b=c", "a=b=cd=e")) == 1
-  expect find_log(names, "a=b") == names.find("a")
-  expect find_log(names, each("", "a", "ab=c", "./a=b", "=b")) is none
+  names = each(["a", "a=b", "a=b=c"], ["a=b=c", "a=b", "a"]).map(name => Argument.of(name))
+  expect find_log(names, Argument.of(each("a=b=", "a=b=c", "a=b=cd=e"))) == 1
+  expect find_log(names, Argument.of("a=b")) == names.find(Argument.of("a"))
+  expect find_log(names, Argument.of(each("", "a", "ab=c", "./a=b", "=b"))) is none
 }
 
 test "--zone moves only its own log's times that have no offset, and isn't a nudge" with scenarios {

@@ -1,7 +1,7 @@
 // The command. It reads the logs and prints the result, and is the only module that uses ports.
 import cli
 import io
-import system { raw_name_bytes }
+import ./arguments { Argument }
 import ./fields
 import ./formats { BadOption, Format, Given }
 import ./links { TwoSenders }
@@ -19,28 +19,25 @@ import ./words { Prefixes }
 // and name their messages with the words send=ID and recv=ID.
 data Options {
   files: Files,
-  line: Text?,  // mark what could have influenced this line, and what was independent of it
+  line: Argument?,  // mark what could have influenced this line, and what was independent of it
   matches: List<cli.AnyText>,  // list only the lines whose text contains TEXT, and the chosen line
-  send: Prefix = "send=",  // what comes before the identifier of a message that was sent
-  recv: Prefix = "recv=",  // what comes before the identifier of a message that was received
-  time: List<Text>,  // how one log writes its times, such as '*[%d/%b/%Y:%H:%M:%S %z]' or %s
-  year: List<Text>,  // the year of one log's first line, if its pattern has a month but no year
-  zone: List<Text>,  // the offset of one log's times that have none, such as +01:00
-  json: List<Text>,  // read one log's lines as JSON objects, which have their time in FIELD
+  // what comes before the identifier of a message that was sent
+  send: Prefix = Argument.of("send="),
+  // what comes before the identifier of a message that was received
+  recv: Prefix = Argument.of("recv="),
+  time: List<Argument>,  // how one log writes its times, such as '*[%d/%b/%Y:%H:%M:%S %z]' or %s
+  year: List<Argument>,  // the year of one log's first line, if its pattern has a month but no year
+  zone: List<Argument>,  // the offset of one log's times that have none, such as +01:00
+  json: List<Argument>,  // read one log's lines as JSON objects, which have their time in FIELD
 }
-  where not starts_with_bytes(send, recv) and not starts_with_bytes(recv, send),
+  where not send.bytes.starts_with(recv.bytes) and not recv.bytes.starts_with(send.bytes),
     "neither of --send and --recv may start with the other",
-    json.is_empty() or fields.name_for(send) != fields.name_for(recv),
+    json.is_empty() or fields.name_for(send.bytes) != fields.name_for(recv.bytes),
     "--json needs --send and --recv to name different fields",
     matches.all(each => not each.text().is_empty()), "--match needs a text that isn't empty"
 
 type Files = List<cli.File> where it.size > 0
-type Prefix = Text where it.words().first() == it, "has to be one word"
-
-// Prefixes are compared as a log will meet them, so half a character can start a whole one.
-fn starts_with_bytes(prefix: Str, other: Str) -> Bool {
-  raw_name_bytes(prefix).starts_with(raw_name_bytes(other))
-}
+type Prefix = Argument where it.bytes.words().first() == it.bytes, "has to be one word"
 
 Options is cli.Cli {
   files as "LOG",
@@ -88,7 +85,7 @@ fn Options.log_formats(self) -> List<Format> {
     + @year.map(argument => Given { option: :year, argument })
     + @zone.map(argument => Given { option: :zone, argument })
     + @json.map(argument => Given { option: :json, argument })
-  formats.of_logs(@files.map(file => "{file.text()}"), given) catch BadOption(bad) {
+  formats.of_logs(@files.map(file => Argument.of(file.text())), given) catch BadOption(bad) {
     fail bad_input("--{bad.given.option.name} {bad.given.argument}: {bad.reason}")
   }
 }
@@ -106,8 +103,9 @@ fn read_logs(files: [cli.File], log_formats: [Format], prefixes: Prefixes) -> Lo
   all
 }
 
-fn find_line(all: Logs, label: Str) -> Size {
-  all.find(label) catch e { fail bad_input("--line {label}: {e.message}") }
+// Logs keeps its names as text, ready to be shown on every row, so the label is given that way too.
+fn find_line(all: Logs, label: Argument) -> Size {
+  all.find("{label}") catch e { fail bad_input("--line {label}: {e.message}") }
 }
 
 fn merge(all: Logs) -> Story {
@@ -127,8 +125,7 @@ fn warn(all: Logs, warning: Warning) {
 fn run(options: Options) {
   refuse_repeats(options.files)
 
-  // An argument's bytes are escaped if they aren't UTF-8, and a line's aren't.
-  prefixes = Prefixes { send: raw_name_bytes(options.send), receive: raw_name_bytes(options.recv) }
+  prefixes = Prefixes { send: options.send.bytes, receive: options.recv.bytes }
   all = read_logs(options.files, options.log_formats(), prefixes)
   chosen = options.line.map(label => find_line(all, label))
 
@@ -141,7 +138,7 @@ fn run(options: Options) {
     warning => warn(all, warning),
   )
 
-  query = Query { texts: options.matches.map(each => raw_name_bytes(each.text())), chosen }
+  query = Query { texts: options.matches.map(each => Argument.of(each.text()).bytes), chosen }
   io.with_stdout(add => report.write_timeline(merged, query, add)) catch e {
     fail Failure { outcome: :lost_output, message: "the timeline is incomplete: {e.text()}" }
   }

@@ -1,5 +1,4 @@
 // Reads the patterns that --time gives, and finds the times that fit them.
-import system
 import time
 import ./stamps { BadStamp, Time, Zone }
 
@@ -18,7 +17,11 @@ table Code     | letter: u8 {
 
 type Piece = code(Code) | spaces(least: Int) | literal(u8)
 
-pub type Pattern { pub readonly written: Text, pub readonly is_anywhere: Bool, pieces: List<Piece> }
+pub type Pattern {
+  pub readonly written: List<u8>,
+  pub readonly is_anywhere: Bool,
+  pieces: List<Piece>,
+}
 
 pub table BadPattern | message: Str {
   unknown_code       | "the codes are %Y, %m, %b, %d, %H, %M, %S, %z, %s and %Q"
@@ -27,10 +30,8 @@ pub table BadPattern | message: Str {
 
 const digits = ascii_set("0123456789")
 
-// Takes a part of an argument, in which bytes that aren't UTF-8 are escaped.
-pub fn Pattern.parse(written: Str) -> Pattern {
-  unescaped = system.raw_name_bytes(written.trim_prefix("*"))
-  var pieces = List<Piece>(), rest = unescaped[..]
+pub fn Pattern.parse(written: [u8]) -> Pattern {
+  var pieces = List<Piece>(), rest = written.strip_prefix("*") else written
   while not rest.is_empty() {
     (piece, size) = first_piece(rest)
     pieces.push(piece)

@@ -1,6 +1,7 @@
 // Words the timeline, and what's wrong or doubtful in the logs.
 import printf
 import unicode
+import ./arguments { Argument }
 import ./formats { Format }
 import ./influence { Relation }
 import ./links { TwoSenders }
@@ -120,7 +121,7 @@ fn reason(all: Logs, line: Size, next: Size) -> Text {
 
 pub fn bad_line_text(name: Str, format: Format, bad: BadLine) -> Text {
   form = match format.pattern {
-    some(pattern) => " that fits {pattern.written}"
+    some(pattern) => " that fits {Argument { bytes: pattern.written }}"
     none => ", such as 2027-01-06T10:00:00.250Z"
   }
 

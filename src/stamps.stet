@@ -14,8 +14,9 @@ pub type Zone { pub readonly written: Text }
 
 pub const utc = Zone { written: "Z" }
 
-pub fn Zone.parse(written: Str) -> Zone? {
-  if zone_size(written) != written.size { return none }
+pub fn Zone.parse(bytes: [u8]) -> Zone? {
+  if zone_size(bytes) != bytes.size { return none }
+  written = try bytes.utf8()
   _ = parse("1970-01-01T00:00:00{written}") catch _ { return none }
   Zone { written }
 }

@@ -1,4 +1,12 @@
 // Reads the timestamp at the start of a log line, and writes times for the timeline.
+//
+// An offset from UTC is recognized by one of three rules, depending on how sure it is to be one:
+// - `Parts.has_zone` is for one that's joined to a time in the usual form. It can be nothing else,
+//   so any spelling that the time library reads will do, even +01.
+// - `zone_size` is for %z and --zone, where the user has said that one comes next. Other text may
+//   follow it directly, so its form is fixed, but it may have any value.
+// - `is_likely_offset` is for a word that follows a time in the usual form. That may be ordinary
+//   text, such as +1500 points, so it only counts if it looks like a zone that's in use.
 import time
 
 const nanos_per_second = 1_000_000_000
@@ -17,6 +25,8 @@ pub const utc = Zone { written: "Z" }
 pub fn Zone.parse(bytes: [u8]) -> Zone? {
   if zone_size(bytes) != bytes.size { return none }
   written = try bytes.utf8()
+
+  // The library only checks an offset's range as part of a time. Any real time would do here.
   _ = parse("1970-01-01T00:00:00{written}") catch _ { return none }
   Zone { written }
 }
@@ -75,16 +85,17 @@ fn Parts.of(padded: [u8]) -> Parts? {
   Parts { stamp: line[..end], rest: line[end..].trim() }
 }
 
+// This only looks for the start of one, and leaves it to `parse` to refuse one that's damaged.
 fn Parts.has_zone(self) -> Bool { @stamp[opening.size..].find_in(zone_starts) is not none }
 
 // The next word, if the timestamp has no zone and that word could be it.
 fn Parts.spaced_offset(self) -> [u8]? {
   word = @rest[..@rest.find_in_or_end(blanks)]
-  if not @has_zone() and is_offset(word) { word } else { none }
+  if not @has_zone() and is_likely_offset(word) { word } else { none }
 }
 
 // Whether a word is like +0200 or -05:30. No zone in use is over 14 hours out or has other minutes.
-fn is_offset(word: [u8]) -> Bool {
+fn is_likely_offset(word: [u8]) -> Bool {
   if word.size < 5 or word[0] is not '+' | '-' { return false }
   hours = word[1..3].parse_digits(10) else return false
   minutes = word[3..].strip_prefix(":") else word[3..]
@@ -114,8 +125,11 @@ pub fn read(line: [u8], has_spaced_offsets: Bool = false, zone: Zone = utc) -> S
 // Reads a timestamp that has nothing around it, so an offset after a space can't be anything else.
 pub fn read_whole(text: [u8], zone: Zone) -> Time {
   stamped = read(text, true, zone) else fail BadStamp {}
-  is_whole = stamped.rest.is_empty() and without_padding(text).trim_end() == text
-  if is_whole { stamped.time } else { fail BadStamp {} }
+
+  // `read` skips padding before a time and whitespace after it, so `rest` wouldn't show those.
+  has_margins = without_padding(text).trim_end().size < text.size
+  if has_margins or not stamped.rest.is_empty() { fail BadStamp {} }
+  stamped.time
 }
 
 // Reads a time like 2027-01-06T10:00:00.250+01:00, and fails if there's no such time.

@@ -16,7 +16,7 @@ spec fn is_whole_mention(value: Value, role: Role, found: [Mention]) -> Bool {
   found.size == 1
     and found[0].role == role
     and found[0].id == value.text
-    and found[0].form is :quoted
+    and found[0].form is :json_value
 }
 
 spec fn are_mentions_in(value: Value, prefixes: Prefixes, found: [Mention]) -> Bool {
@@ -59,7 +59,7 @@ fn mentions_in(value: Value, prefixes: Prefixes) -> List<Mention> {
 
   if value.kind is :other { return [] }
   if role_of(value, prefixes) is some(role) {
-    return [Mention { start: 0, end: value.text.size, role, form: :quoted, id: value.text }]
+    return [Mention { start: 0, end: value.text.size, role, form: :json_value, id: value.text }]
   }
 
   if value.kind is :string { words.mentions(value.text, prefixes) } else { [] }

@@ -65,6 +65,7 @@ spec fn is_read_from(text: [u8], from: Int, mention: Mention) -> Bool {
       and id.is_empty()
       and mention.end == next_space(text, from)
       and every at in from..text.size { not is_closing_quote(text, from, at) }
+    :json_value => false
   }
 }
 

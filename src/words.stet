@@ -9,9 +9,12 @@ pub type MessageId = List<u8>
 pub data Prefixes { send: List<u8> = "send=".bytes, receive: List<u8> = "recv=".bytes }
 
 pub type Role = send | receipt
-pub type Form = bare | quoted | unclosed
 
-// A word that has one of the prefixes. It ends at whitespace that isn't inside its identifier.
+// How an identifier is written. One that's a JSON field's whole string or number is in no word.
+pub type Form = bare | quoted | unclosed | json_value
+
+// A word that has one of the prefixes, or a value of the JSON field that stands for one. A word
+// ends at whitespace that isn't inside its identifier.
 pub data Mention { start: Size, end: Size, role: Role, form: Form, id: [u8] }
 
 const spaces = ascii_set_where(c => c.is_space())

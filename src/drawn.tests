@@ -272,7 +272,7 @@ pub fn Options.text_of(self, steps: [Step], at: Size) -> Text {
   if is_first { line.trim_prefix("\u{feff}") } else { line }
 }
 
-pub fn log_of(steps: [Step], machine: Machine, format: Format) -> Text {
+pub fn log_contents(steps: [Step], machine: Machine, format: Format) -> Text {
   own = steps.filter(step => step.machine == machine)
 
   // A space may come before an offset only in a log that opens that way.

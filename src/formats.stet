@@ -46,8 +46,8 @@ spec fn Format.is_usual_in(self, option: Option) -> Bool {
   }
 }
 
-// The format has the value that follows the name in the option's argument.
-spec fn Format.follows(self, name: Argument, given: Given) -> Bool {
+// The format has the VALUE that the option gives, whose argument is NAME=VALUE.
+spec fn Format.obeys(self, name: Argument, given: Given) -> Bool {
   if given.argument.bytes.size <= name.bytes.size { return false }
   value = given.argument.bytes[name.bytes.size + 1..]
   match given.option {
@@ -64,7 +64,7 @@ pub fn of_logs(names: [Argument], options: [Given]) -> List<Format> {
   claim if succeeds {
     result.size == names.size and every given in options {
       any log in 0..names.size {
-        is_for(given.argument, names, log) and result[log].follows(names[log], given)
+        is_for(given.argument, names, log) and result[log].obeys(names[log], given)
       }
     }
   }
@@ -76,7 +76,7 @@ pub fn of_logs(names: [Argument], options: [Given]) -> List<Format> {
         format.is_usual_in(option) or any given in options {
           given.option == option
             and is_for(given.argument, names, log)
-            and format.follows(names[log], given)
+            and format.obeys(names[log], given)
         }
       }
     }
@@ -140,7 +140,7 @@ fn find_log(names: [Argument], argument: Argument) -> Size? {
 }
 
 spec fn Format.is_made_of(self, name: Argument, own: [Given]) -> Bool {
-  (every given in own { @follows(name, given) }) and every option: Option {
+  (every given in own { @obeys(name, given) }) and every option: Option {
     @is_usual_in(option) or any given in own { given.option == option }
   }
 }

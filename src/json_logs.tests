@@ -3,7 +3,7 @@ import server/scenarios { CommandResult }
 import ./commands { legend, refused, rows, run_files, run_logs }
 import ./warned
 
-fn log_of(lines: [Str]) -> Text { lines.join("\n") + "\n" }
+fn with_newlines(lines: [Str]) -> Text { lines.join("\n") + "\n" }
 
 test "JSON strings and numbers name messages, and --line marks JSON lines" with scenarios {
   a = [
@@ -31,8 +31,10 @@ test "JSON strings and numbers name messages, and --line marks JSON lines" with 
 
     """
 
-  expect run_files([("a.log", log_of(a)), ("b.log", log_of([b])), ("host=c.log", c)], options)
-    == CommandResult { stdout: expected }
+  expect run_files(
+    [("a.log", with_newlines(a)), ("b.log", with_newlines([b])), ("host=c.log", c)],
+    options,
+  ) == CommandResult { stdout: expected }
 }
 
 test "the first top-level field gives the time, and the prefixes name the fields" with scenarios {
@@ -53,7 +55,7 @@ test "the first top-level field gives the time, and the prefixes name the fields
 
     """
 
-  expect run_logs(log_of(a), b, "--json a.log=at --zone a.log=-05:30 --send tx: --recv rx:")
+  expect run_logs(with_newlines(a), b, "--json a.log=at --zone a.log=-05:30 --send tx: --recv rx:")
     == CommandResult { stdout: expected }
 }
 
@@ -76,7 +78,7 @@ test "a JSON log reads other lines as text, with a warning if they start like ob
 
     """
 
-  expect run_logs(log_of(a), "2027-01-06T10:00:03Z send=m\n", "--json a.log=time")
+  expect run_logs(with_newlines(a), "2027-01-06T10:00:03Z send=m\n", "--json a.log=time")
     == CommandResult { stdout: expected, stderr: warned.not_json("a.log:3") }
 }
 
@@ -85,7 +87,7 @@ const by_seconds = "--json a.log=t --time a.log=%s"
 test "in a JSON log, a line that isn't an object has no time, even if one would fit"
     with scenarios {
   line = each("9 up", "9", `[{"t":9}]`, `  {"t":9`, "2027-01-06T10:00:09Z up")
-  ran = run_logs(log_of([`{"t":1}`, line, "send=m"]), "", by_seconds)
+  ran = run_logs(with_newlines([`{"t":1}`, line, "send=m"]), "", by_seconds)
   expect rows(ran)[1] == "| 1970-01-01T00:00:01Z  a.log:2  {line}" and ran.stderr == ""
 }
 
@@ -114,7 +116,7 @@ test "the whole of a JSON time has to fit the pattern" with scenarios {
     `"\u00001"`,
     "253402300800",
   )
-  expect run_logs(log_of([`{"t":1}`, "\{\"t\":{time},\"t\":2}"]), "", by_seconds)
+  expect run_logs(with_newlines([`{"t":1}`, "\{\"t\":{time},\"t\":2}"]), "", by_seconds)
     == refused("a.log:2: the timestamp isn't a valid time that fits %s, in the JSON field t")
 }
 
@@ -126,7 +128,8 @@ test "a pattern's * stands for the start of a JSON time, but not for its end" wi
 
 test "with no pattern, the whole of a JSON time has to be in the usual form" with scenarios {
   first = `{"t":"2027-01-06T10:00:00Z"}`
-  spaced = run_logs(log_of([first, `{"t":"2027-01-06 11:00:01 +0100"}`]), "", "--json a.log=t")
+  spaced =
+    run_logs(with_newlines([first, `{"t":"2027-01-06 11:00:01 +0100"}`]), "", "--json a.log=t")
   expect rows(spaced)[1].starts_with("| 2027-01-06T10:00:01Z")
 
   time = each(
@@ -138,7 +141,7 @@ test "with no pattern, the whole of a JSON time has to be in the usual form" wit
     `"2027-01-06T10:00:02Z "`,
     `"\ufeff2027-01-06 10:00:00"`,
   )
-  expect run_logs(log_of([first, "\{\"t\":{time}}"]), "", "--json a.log=t") == refused(
+  expect run_logs(with_newlines([first, "\{\"t\":{time}}"]), "", "--json a.log=t") == refused(
     "a.log:2: the timestamp isn't a valid time, such as 2027-01-06T10:00:00.250Z, in the JSON field t"
   )
 }
@@ -160,7 +163,7 @@ test "a loop may pass through logs in any formats" with scenarios {
 
     """
 
-  expect run_logs(log_of(a), b, "--json a.log=time --time 'b.log=%s|'")
+  expect run_logs(with_newlines(a), b, "--json a.log=time --time 'b.log=%s|'")
     == CommandResult { exit_code: 1, stderr: expected }
 }
 
@@ -176,7 +179,7 @@ test "a quote that a JSON string leaves open gets a warning" with scenarios {
 }
 
 test "--json for one log doesn't make another's lines JSON" with scenarios {
-  b = log_of(["1970-01-01T00:00:00Z up", `{"t":9,"recv":"m"}`, `{"t":`])
+  b = with_newlines(["1970-01-01T00:00:00Z up", `{"t":9,"recv":"m"}`, `{"t":`])
   expect run_logs(`{"t":1,"send":"m"}`, b, by_seconds).stderr == warned.silent_log("b.log")
 }
 
@@ -205,7 +208,7 @@ test "a JSON string of brackets names no message, and a call in a string does" w
 
     """
 
-  expect run_logs(log_of(a), log_of(b), "--json a.log=t --json b.log=t")
+  expect run_logs(with_newlines(a), with_newlines(b), "--json a.log=t --json b.log=t")
     == CommandResult { stdout: expected }
 }
 

@@ -32,7 +32,7 @@ pub data BadLine { number: Size, fault: Fault }
 pub type Logs {
   pub readonly names: List<Text> = [],
   pub readonly lines: List<Line> = [],
-  // Those that end a log, with no whitespace after.
+  // The last line of each log that doesn't end with a newline or other whitespace.
   pub readonly unfinished_lines: List<Size> = [],
 }
   claim every line in @lines { line.machine < @names.size }

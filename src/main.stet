@@ -131,12 +131,8 @@ fn run(options: Options) {
 
   warnings.before_merge(all, prefixes, warning => warn(all, warning))
   merged = merge(all)
-  warnings.after_merge(
-    all,
-    merged.timeline.times,
-    merged.message_warnings,
-    warning => warn(all, warning),
-  )
+  times = merged.timeline.times
+  warnings.after_merge(all, times, merged.message_warnings, warning => warn(all, warning))
 
   query = Query { texts: options.matches.map(each => Argument.of(each.text()).bytes), chosen }
   io.with_stdout(add => report.write_timeline(merged, query, add)) catch e {

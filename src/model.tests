@@ -1,8 +1,9 @@
-// Compares the whole command with a slow model, which is written from SPEC.md and shares no code
-// with the program. It covers the parts that aren't proved: reading the logs, and the printed text.
+// Compares the whole command with a slow model, which is written from the rules in README.md and
+// NOTES.md. It shares no code with the program, and words each message itself, on purpose. It
+// covers the parts that aren't proved: reading the logs, and the printed text.
 import server/scenarios { CommandResult }
 import ./commands { run_files }
-import ./drawn { Formats, Machine, Message, Options, Stamp, Step, Steps, label, log_of }
+import ./drawn { Formats, Machine, Message, Options, Stamp, Step, Steps, label, log_contents }
 
 const nanos_per_second = 1_000_000_000
 const nanos_per_minute = 60 * nanos_per_second
@@ -319,7 +320,7 @@ fn refusals(steps: [Step], options: Options) -> List<Text> {
 
 fn run_steps(steps: [Step], options: Options) -> CommandResult {
   machines = options.order.machines()
-  logs = machines.map(machine => log_of(steps, machine, options.format_of(machine)))
+  logs = machines.map(machine => log_contents(steps, machine, options.format_of(machine)))
   files = List<(Str, [u8])>.filled_by(logs.size, at => (machines[at].name, logs[at]))
   run_files(files, options.arguments(steps))
 }

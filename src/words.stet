@@ -45,7 +45,8 @@ pub fn mentions(text: [u8], prefixes: Prefixes) -> List<Mention> {
   found
 }
 
-// It takes more than a dash or an empty list. One whose quote is never closed has no identifier.
+// An identifier names no message if it's just a dash, has only brackets or is empty. It's left
+// empty if its quote is never closed.
 pub fn Mention.names_message(self) -> Bool { @id != "-" and @id.any(c => not brackets.has(c)) }
 
 // The identifiers of the messages that are sent, or of those that are received.
@@ -67,8 +68,8 @@ fn word_end(text: [u8], from: Size) -> Size {
   from + text[from..].find_in_or_end(spaces)
 }
 
-// Which prefix the word has first, and where that ends. A prefix may itself begin with an opener,
-// so it's looked for after each one of a run.
+// Which prefix the word has first, and where that ends. It's looked for at the start of the word,
+// and then directly after each opener in it.
 fn find_prefix(word: [u8], prefixes: Prefixes) -> (Role, Size)? {
   claim match result {
     some((role, end)) => is_first_prefix(word, prefixes, role, end)

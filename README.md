@@ -1,11 +1,20 @@
 # Cause Before Effect
 
-`cause` merges logs from machines whose clocks disagree into one timeline. It uses the messages
-between them to work out what must have happened first, and nudges times forward only as far as that
-needs.
+When you merge the logs of machines whose clocks disagree, a reply can seem to arrive before its
+request was sent. `cause` is a command that merges such logs into one timeline in which that never
+happens. It uses the messages between the machines to work out what must have happened first, and
+nudges times forward only as far as that needs. It can also show which lines could have influenced
+any line that you choose.
 
-Build it with `stet release -o out/cause`, and put out/ on your PATH. These examples run in examples/.
+## Merging logs
 
+Give it one log for each machine. Each line starts with a time, and names the messages that it sends
+or receives with the words `send=ID` and `recv=ID`. To build the program and try it on the logs in
+examples/, start at the top of this project:
+
+    $ stet release -o out/cause
+    $ export PATH="$PWD/out:$PATH"
+    $ cd examples
     $ cause web.log api.log db.log
       2027-01-06T09:59:59.900Z          db.log:1   vacuum started
     ~ 2027-01-06T10:00:00.100Z          web.log:1  POST /checkout send=req-7
@@ -21,7 +30,8 @@ Build it with `stet release -o out/cause`, and put out/ on your PATH. These exam
     # 10 lines from 3 logs. 2 nudged forward.
     # | must follow the row above.  ~ has no chain to the row above, and may have come first.
 
-The database's clock is slow, so two of its lines were nudged, by the amounts shown. Times are in UTC.
+Each row has a line's time in UTC, any nudge, the line's log and number, and its text. The database's
+clock is slow, so two of its lines were nudged, by the amounts shown.
 
 ## What could have influenced a line?
 
@@ -92,36 +102,63 @@ and 3 if the output couldn't be written. Loops, errors and warnings go to standa
 
 ## What a log looks like
 
-- Give one file for each machine, with its lines in the order that they happened. If a machine
-  has several logs with no common order, give each as a file of its own.
+Give one file for each machine, with its lines in the order that they happened. If a machine has
+several logs with no common order, give each as a file of its own. Blank lines are skipped.
+
+A log needn't be UTF-8. `--send`, `--recv`, `--time` and `--json` match the very bytes that you give,
+as in bash's `--recv $'re\xe7u='` for a Latin-1 log. Bytes that aren't UTF-8 are shown as U+FFFD.
+
+### Times
+
 - A line starts with a time, such as `2027-01-06T10:00:00.250+01:00` or `2027-01-06 10:00:00,250`.
-  It's taken as UTC unless it has an offset or you give `--zone`. A zone's name, such as `CET`, isn't
-  read. As a hint, each log's first line to be nudged by ten minutes or more gets a warning.
+- It's taken as UTC unless it has an offset or you give `--zone`. A zone's name, such as `CET`, isn't
+  read.
 - An offset may follow a space, as in `2027-01-06 10:00:00 +0100`, if it does on the log's first line.
-- A later line with no time, as in a stack trace, takes that of the line above. Blank lines are skipped.
-- The word `send=ID` is a send, and `recv=ID` is a receipt. Words end at whitespace. If your logs
-  say `tx:ID` and `rx:ID`, pass `--send tx: --recv rx:`. Each of those is refused if it's given twice.
-- A log needn't be UTF-8. `--send`, `--recv` and `--time` match the very bytes that you give, as in
-  bash's `--recv $'re\xe7u='` for a Latin-1 log. Bytes that aren't UTF-8 are shown as U+FFFD.
-- An identifier may be in double or single quotes, as in `send="job 1"`, and the quotes aren't part
-  of it. It runs to the next such quote on the line that doesn't follow a backslash. Backslashes stay
-  in it, and nothing inside it names another message. If the quote is never closed, that word is
-  ignored, with a warning.
+- A later line with no time, as in a stack trace, takes that of the line above.
+- A log is refused if its first line has no time, or if any line starts like a date and an hour but
+  isn't a valid time. So one odd line is enough, such as `2027-01-06 09:00-17:00 opening hours`, or a
+  live log's last line that's cut to `2027-01-06T10:0`. The error names that line.
+
+### Identifiers
+
+- The word `send=ID` is a send, and `recv=ID` is a receipt. The identifier is what follows the prefix,
+  and words end at whitespace. If your logs say `tx:ID` and `rx:ID`, pass `--send tx: --recv rx:`.
+  Each of those options is refused if it's given twice.
 - A prefix counts at the start of a word, or directly after any of `( [ { " '` anywhere in it. So
   `call(send=m)` and `msg="send=m to b"` both send `m`, but `resend=m` and `x,send=m` name nothing.
   Only the first prefix that counts in a word is read, so `send=f(recv=x)` is just a send.
+- An identifier may be in double or single quotes, as in `send="job 1"`, and the quotes aren't part
+  of it. It runs to the next such quote on the line that doesn't follow a backslash. Backslashes stay
+  in it, and nothing inside it names another message.
 - An unquoted identifier loses any run of `) ] } " ' . , ; :` at its end. So `(send=m)` and `recv=m,`
   both name `m`, but `a,b` stays whole. A row still shows the line as it was logged.
 - An identifier that's empty, just `-` or made only of the brackets `( ) [ ] { }` names no message,
   quoted or not. So `send=[]` sends nothing.
-- A line may have several of these words, and its receipts count as coming before its sends.
-- A message may be received many times, or never. A receipt with no send gets a warning.
-- If a machine sends an identifier again, receipts are linked to its first send, with a warning. If
-  two machines send the same one, the logs are refused.
-- If two or more logs are given, each one that has lines but names no message gets a warning.
-- If a log's last byte is in a word that names an unquoted identifier, that may have been cut short,
-  as when a live log is copied. It's still linked, with a warning, which is printed even before a
-  loop or a refusal for two senders.
+
+### Messages
+
+- A line may name several messages, and its receipts count as coming before its sends.
+- A message may be received many times, or never.
+- If a machine sends an identifier again, its receipts are linked to the first send. If two machines
+  send the same one, the logs are refused.
+
+### Warnings
+
+A warning never changes the timeline or the exit code. There are seven kinds, which are printed in
+this order, except that those in one item are mixed, line by line:
+
+1. A log's last byte is in a word that names an unquoted identifier. That may have been cut short, as
+   when a live log is copied, but it's still linked.
+2. A line of a JSON log starts with `{` but isn't valid JSON, so it's read as text. Or an identifier's
+   quote is never closed, so that word is ignored.
+3. A log has lines but names no message, and it isn't the only log that was given.
+4. A line receives a message that no log sends, or sends one again.
+5. A line is the first in its log to be nudged by ten minutes or more, which hints at a wrong zone.
+
+The first kind is printed even before a loop or a refusal for two senders, since it may explain them.
+Otherwise, warnings only come with a timeline.
+
+### Size
 
 The logs are held in memory. A million short lines take about 2 seconds and 400 MB, or 3 seconds and
 500 MB with `--line`.
@@ -211,6 +248,12 @@ These can give a wrong story too, and may get no warning:
 
 ## What's proved, and what's tested
 
+The merge is proved: a receipt never comes before its send, each machine's order is kept, no time moves
+further than it must, and lines are only said to be ordered if a chain joins them. So is finding the
+messages in a line's words. Reading times, taking JSON apart and all of the printing are only tested.
+
+### Proved
+
 These are proved of each log that's accepted:
 - Every line that isn't blank is kept once, in order, with its own line number.
 - A line's sends and receipts are just those that the words of its text name, by the rules above for
@@ -262,32 +305,20 @@ These are proved of `--match`, once its texts have been read:
 - The lines that are picked keep the timeline's order.
 - A row is marked `|` just when a chain leads to it from the row above, even through hidden lines.
 
+### Only tested
+
 The proofs about lines begin after the time is split from the text, and stop before anything is
-printed. They take Stet's library to work as its authors say. These are only tested, by examples and
-by comparing the whole command's output with a slow model:
-- That each line gets its own time and its whole text, and which logs are refused as they're read.
+printed. They take Stet's library to work as its authors say. These are only tested:
+- That each line gets its own time and its whole text, and which logs and options are refused.
 - That each log is read in its own format, and that the format changes no time, nudge, order or mark.
-- Finding an identifier that may be cut short.
+- Finding an identifier that may be cut short, and a line that isn't valid JSON.
 - Just which lines a retry makes `uncertain`, beyond those that have to be.
 - Printing each row with its own time, nudge and marks, and the counts under the timeline.
 - Printing just the lines that `--match` picks, and that it changes no time, nudge, `--line` word,
   column, count or warning.
-- Printing the warnings, and that they leave the timeline alone.
+- Printing the warnings in their order, and that they leave the timeline alone.
 - The words of the refusals, the reason for each step of a loop, and the exit codes.
 
-The model draws up to 12 lines in three logs, given in any order, with or without `--line`. They
-have fractions, offsets with and without a space, stray bytes before a time, blank lines, lines with
-no time, clocks that are ten minutes apart, and last lines with no newline. A line has up to three
-sends and three receipts, which may be quoted, bracketed or inside a call or a quoted value. It may end
-with placeholders, prefixes that don't count or an open quote. Each set of logs is run in the usual
-format, and again with each log in one of seven, and then with up to two texts for `--match`.
-
-Another test writes drawn identifiers with any punctuation and three pairs of prefixes, and expects to
-read just those back. One draws times with a separator and a field after them, and expects the field
-whole. One draws bytes that needn't be UTF-8 for `--send`, `--recv`, `--time` and `--match`. A JSON
-line with any one byte changed is compared with the library's reading of it.
-
-Examples alone test bad or repeated options, bad patterns, `%Q`, the turn of a year, lines of a JSON
-log that aren't objects, a log that's given twice, damaged times, control characters, a text for
-`--match` that's empty, and lost output. Scripts run a million lines through the built program, in
-the usual format, in four others and with `--match`.
+The tests use examples, and compare the whole command's output with a slow model's on small random
+logs in seven formats. Scripts run a million lines through the built program. To check it all, run
+`stet prove --thorough` and `stet test --thorough --scripts`.

@@ -77,7 +77,8 @@ an effect. The mark is cautious, and may also fall on a line that couldn't have 
 `--match TEXT` lists the lines whose text contains any TEXT that's given, and the line chosen by
 `--line`. A line's text is what its row shows after the log's name and line number, but as it was
 logged. It's compared byte for byte, so case matters, nothing is a wildcard, and JSON isn't decoded.
-TEXT can't be empty.
+TEXT can't be empty. A line's text has no whitespace at its end, so no TEXT picks out just order 7:
+`'order 7 '` misses a line that ends there, and `'order 7'` also lists `order 77`.
 
 Every line is still merged, so the times, nudges, columns, counts, warnings and exit code are as
 without the option, even if nothing is listed. `|` and `~` are about the row that's printed above,
@@ -225,26 +226,60 @@ A million short lines take up to twice as long in these formats.
 ## What it can't catch
 
 "Independent" means that these logs show no chain, so a message that wasn't logged can't be seen.
-These can give a wrong story too, and may get no warning:
-- Two identifiers in one word. `send=a,recv=b` sends `a,recv=b`, and `send="a",recv="b"` only sends
-  `a`. Nor is the receipt in `call(send=a)(recv=b)` seen.
-- A list in brackets, which isn't split. `send=[a,b]` sends `[a,b`, and `send=[m]` doesn't match
-  `recv=m`. Only a JSON field's list, under `--json`, names several messages.
-- A prefix that follows anything else in its word, as in `call(x,send=m)` or color codes, and the
-  fields of JSON that's read without `--json`. If the log names even one other message, it isn't
-  warned of.
-- Unquoted identifiers that differ only after a space or in their end marks. `send=job 1` is linked
-  to `recv=job 2`, and `send=v1.` to `recv=v1`. Escaped quotes, as in `send=\"job 1\"`, don't quote.
-- Other placeholders, such as `null`, which are linked like any identifier.
-- A quote that's left open, if a later one on the line closes it. `send="a recv="b"` sends `a recv=`.
-  A value that ends with a prefix, as in `msg="send="`, leaves one open too.
-- An identifier that was cut short anywhere but at the very end of its log.
-- A wrong zone that causes no nudge of ten minutes, as when a log that's read an hour late only
-  receives. Nor is a later line's time read if it's in another format. The marks stay right, but the
-  times may be hours out.
-- A pattern that fits something else first. `*%s` takes a line's first number, whatever that is.
-- A year that turns with no line in December, or none in January, under `--year`.
-- A log that was rotated between a send and its retry. The receipt is linked to the retry.
+The cases below can give a wrong story too, and may get no warning.
+
+### Links that are missed
+
+- A word names only one identifier. `send=a,recv=b` sends `a,recv=b`, and `send="a",recv="b"` only
+  sends `a`. Nor is the receipt in `call(send=a)(recv=b)` seen.
+- A list in brackets isn't split. `send=[a,b]` sends `[a,b`, and `send=[m]` doesn't match `recv=m`.
+  Only a JSON field's list, under `--json`, names several messages.
+- A prefix isn't seen after anything else in its word, as in `call(x,send=m)` or after color codes.
+  Nor are the fields of JSON that's read without `--json`. If the log names even one other message,
+  it isn't warned of.
+- Even with `--json`, no receipt is seen in `"recv":{"id":"m"}`, or in JSON that's inside a string, as
+  in Docker's `"log":"{\"recv\":\"m\"}\n"`.
+- A JSON line with `NaN` or with bytes that aren't UTF-8 is read as text, so its time and its fields
+  are lost. If it's indented, there's no warning.
+- A quote that's left open is closed by a later one on the line, so `send="a recv="b"` sends
+  `a recv=`. A value that ends with a prefix, as in `msg="send="`, opens a quote too.
+
+### Links that are false
+
+- Unquoted identifiers are the same if they differ only after a space or in their end marks.
+  `send=job 1` is linked to `recv=job 2`, and `send=v1.` to `recv=v1`. Escaped quotes, as in
+  `send=\"job 1\"`, don't quote.
+- Other placeholders, such as `null`, are linked like any identifier. So is a count of bytes, as in
+  `send=512`.
+- A word counts even if the line only quotes it, as in `agent "x recv=m y"`. So whoever writes a user
+  agent can move a log's times.
+- An identifier that was cut short gets no warning of that, unless it's at the very end of its log.
+- If a log was rotated between a send and its retry, the receipt is linked to the retry.
+
+### Times that are wrong
+
+The marks stay right in these cases, but the times may be hours or years out.
+- A wrong zone gets no warning unless it causes a nudge of ten minutes. A log that's read an hour late
+  and only receives causes none.
+- `PM` isn't read, so `01:00:00 PM` is 01:00.
+- An offset after a space is text if it has only hours, as in Postgres's `11:00:01 +01`, or a mark
+  after it, as in `11:00:00 +0100: started`.
+- A last line that's cut just before its offset is read as if it had none.
+- A later line's time isn't read if it's in another format, as `[2027-01-06T10:00:09Z]` is.
+- A pattern may fit something else first. `*%s` takes a line's first number, whatever that is.
+- Under `%s`, a number that opens a continuation line is its time. `3 rows affected` loses its `3`, and
+  `8589934592 bytes read` moves to the year 2242 with all that follows it. Any warning blames the zone.
+- Under `--year`, the year doesn't turn if there's no line in December, or none in January.
+- If a crash leaves half a line and then zero bytes, the next line is joined to it and loses its time.
+
+### Real runs that get no timeline
+
+- A relay that passes an identifier on, with `recv=m send=m`, is called contradictory if the first
+  sender's log isn't given. If it is given, the logs are refused for having two senders.
+- A request and its reply are called contradictory if one line logs both, as `send=q recv=r`, or if
+  threads wrote them out of order.
+- A bare CR doesn't end a line. So a log whose lines all end that way is one line, and a request and
+  its reply in it are called contradictory.
 
 ## What's proved, and what's tested
 

@@ -107,7 +107,8 @@ Give one file for each machine, with its lines in the order that they happened. 
 several logs with no common order, give each as a file of its own. Blank lines are skipped.
 
 A log needn't be UTF-8. `--send`, `--recv`, `--time` and `--json` match the very bytes that you give,
-as in bash's `--recv $'re\xe7u='` for a Latin-1 log. Bytes that aren't UTF-8 are shown as U+FFFD.
+as in bash's `--recv $'re\xe7u='` for a Latin-1 log. Bytes that aren't UTF-8 are shown as U+FFFD,
+in a log's text and in its name.
 
 ### Times
 

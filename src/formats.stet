@@ -83,7 +83,16 @@ pub fn of_logs(names: [Argument], options: [Given]) -> List<Format> {
   }
 
   own = by_log(names, options)
-  List.filled_by(names.size, log => Format.of(names[log], own[log]))
+  formats = List.filled_by(names.size, log => Format.of(names[log], own[log]))
+
+  // With this step, the first claim needs only a short search.
+  prove every log in 0..names.size {
+    every given in own[log] {
+      is_for(given.argument, names, log) and formats[log].obeys(names[log], given)
+    }
+  }
+
+  formats
 }
 
 spec fn has_no_repeats(own: [Given]) -> Bool {
